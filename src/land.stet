@@ -1,0 +1,97 @@
+// The ground along the equator: craters, their rims and lodes of ore. Places are measured in km
+// west of the starting point.
+import random
+import ./orbit { equator_km, km_per_degree }
+
+pub const section_km = 10
+pub const section_count = equator_km / section_km
+
+// What a section of track takes on each kind of ground, in tonnes of ore and in one crew's hours.
+pub table Ground | price: Size | work_hours: Size {
+  plain          | 4           | 3
+  floor          | 5           | 3
+  rim            | 14          | 8
+}
+
+pub data Rim { km: Int, meters: Int }
+
+// `rate` is the tonnes that the town can mine in an hour. A lookout is a place where a standing
+// town sees the sun rise twice.
+pub data Lode { name: Text, km: Int, tonnes: Size, rate: Rate, is_lookout: Bool = false }
+pub type Rate = Size where it >= 1
+
+// The rims and the lodes are in order from east to west.
+pub data Land { sections: List<Ground>, rims: List<Rim>, lodes: List<Lode> }
+
+const tallest_rim_meters = 2000
+
+// The tallest rim drops below the horizon at 99 km.
+pub const longest_shadow_km = 100
+
+// Mercury's real craters are named after artists too.
+const lode_names: List<Text> = [
+  "Basho", "Bronte", "Calvino", "Chopin", "Degas", "Durer", "Eminescu", "Firdousi", "Gibran",
+  "Goya", "Hafiz", "Handel", "Hokusai", "Homer", "Ibsen", "Imhotep", "Kenko", "Kipling", "Li Po",
+  "Machaut", "Matisse", "Mozart", "Murasaki", "Neruda", "Ovid", "Proust", "Renoir", "Rilke",
+  "Rodin", "Rudaki", "Sor Juana", "Thakur", "Titian", "Tolstoj", "Valmiki", "Vivaldi", "Vyasa",
+  "Xiao Zhao", "Yeats", "Zeami", "Zola", "Abedin", "Bartok", "Debussy", "Enwonwu", "Glinka",
+  "Lange", "Munch",
+]
+
+pub fn Land.flat() -> Land {
+  Land { sections: List.filled(section_count, Ground.plain), rims: [], lodes: [] }
+}
+
+pub fn Land.from_seed(seed: u32) -> Land {
+  var land = Land.flat(), rng = random.new(seed)
+  land.add_craters(edit rng)
+  land.add_lodes(edit rng)
+  land
+}
+
+// A lookout is this far into the night at perihelion. There the first sunrise is too low to cook
+// the town, and the night after it is too short to drain a full battery.
+const lookout_degrees = 0.68
+
+fn lookout(name: Str, year: Int) -> Lode {
+  dawn = orbit.sun_at(orbit.first_perihelion + year * orbit.year_hours).dawn
+  km = ((dawn + lookout_degrees) * km_per_degree).round().to_int() else panic("dawn is finite")
+  Lode { name, km, tonnes: 800, rate: 2, is_lookout: true }
+}
+
+const lookouts: List<Lode> = [lookout("Ninety East", 0), lookout("Ninety West", 1)]
+
+fn Land.add_craters(edit self, edit rng: random.Rng) {
+  var west = 0
+  loop {
+    east = west + rng.between(14, 50)
+    west = east + rng.between(4, 14)
+    shadow_end = (west + 1) * section_km + longest_shadow_km
+    if shadow_end > equator_km { return }
+    if lookouts.any(lode => east * section_km <= lode.km <= shadow_end) { continue }
+
+    for section in east..west { @sections[section] = :floor }
+    for section in [east, west] {
+      @sections[section] = :rim
+      km = section * section_km + section_km / 2
+      @rims.push(Rim { km, meters: rng.between(500, tallest_rim_meters) })
+    }
+  }
+}
+
+// Each lode holds more than the track to the next one costs, so that no map is a dead end.
+fn Land.add_lodes(edit self, edit rng: random.Rng) {
+  var names = copy lode_names, km = rng.between(120, 180)
+  rng.shuffle(edit names)
+  while km < equator_km {
+    next = min(km + rng.between(320, 480), equator_km)
+    price = @sections[km / section_km..next.ceil_div(section_km)].sum(ground => ground.price)
+    tonnes = price * rng.between(110, 160) / 100
+    @lodes.push(Lode { name: names[@lodes.size], km, tonnes, rate: rng.between(9, 24) })
+    km = next
+  }
+
+  @lodes.retain(lode => lookouts.all(other => other.km != lode.km))
+  @lodes.extend(lookouts)
+  @lodes.sort_by(lode => lode.km)
+}

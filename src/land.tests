@@ -1,0 +1,23 @@
+test "a seed always gives the same land, and another seed doesn't" {
+  expect Land.from_seed(7) == Land.from_seed(7) and Land.from_seed(7) != Land.from_seed(8)
+}
+
+test "each lode pays for the track to the next" (seed: u32) {
+  land = Land.from_seed(seed)
+  for index, lode in land.lodes {
+    next = land.lodes.get(index + 1)?.km else equator_km
+    expect lode.km < next
+    needed = land.sections[lode.km.ceil_div(10)..next.ceil_div(10)]
+    expect needed.sum(ground => ground.price) <= lode.tonnes
+  }
+}
+
+test "rims are in order, and none shades a lookout" (seed: u32) {
+  land = Land.from_seed(seed)
+  expect land.rims.size >= 20 and land.rims.map(rim => rim.km).is_sorted()
+  expect land.rims.all(rim => land.sections[rim.km / 10] is :rim)
+  expect land.lodes.filter(lode => lode.is_lookout) == lookouts
+  for lode in lookouts {
+    expect not land.rims.any(rim => 0 <= lode.km - rim.km <= 100)
+  }
+}
