@@ -1,0 +1,43 @@
+// The eastern sky from a place on the track: how much of the sun clears the crater rims.
+import math { pi }
+import ./land { Land, Rim, longest_shadow_km }
+import ./orbit { km_per_degree }
+
+// The angles are in degrees. `altitude`, of the sun's center, and `skyline` are above level.
+pub data Sky { altitude: F64, skyline: F64, radius: F64, strength: F64 }
+
+// A rim is a ridge and not a wall, so it looks no steeper from closer than this.
+const rim_slope_km = 18
+
+pub fn Sky.at(land: Land, km: Int, hour: Int) -> Sky {
+  sun = orbit.sun_at(hour)
+  altitude = sun.dawn - F64(km) / km_per_degree
+  Sky { altitude, skyline: skyline(land.rims, km), radius: sun.radius, strength: sun.strength }
+}
+
+fn skyline(rims: [Rim], km: Int) -> F64 {
+  var highest = 0.0
+  for rim in reverse rims[..rims.partition_point(each => each.km < km)] {
+    distance = km - rim.km
+    if distance > longest_shadow_km { break }
+    angle = (F64(rim.meters) / 1000.0).atan2(F64(max(distance, rim_slope_km))).to_degrees()
+    lost_to_curvature = F64(distance) / km_per_degree / 2.0
+    highest = max(highest, angle - lost_to_curvature)
+  }
+
+  highest
+}
+
+// As on Earth, the sun is up as soon as its top edge shows.
+pub fn Sky.is_sun_up(self) -> Bool { @altitude + @radius > @skyline }
+
+// The part of the disc that's above the skyline, from 0 to 1.
+pub fn Sky.visible(self) -> F64 {
+  cut = (@skyline - @altitude) / @radius
+  if cut >= 1.0 { return 0.0 }
+  if cut <= -1.0 { return 1.0 }
+  (cut.acos() - cut * (1.0 - cut * cut).sqrt()) / pi
+}
+
+// Sunlight, where 1 is the whole disc at Mercury's mean distance.
+pub fn Sky.light(self) -> F64 { @visible() * @strength }
