@@ -1,0 +1,123 @@
+// A track crew, which drives out to the railhead, works there and drives home.
+import ./land { Land, section_km }
+import ./railway { Railway }
+import ./sky { Sky }
+
+// A crew uses one unit of air in an hour, in its rover or in the dark. Working in the sun takes
+// more, since the suits vent it to keep cool.
+const full_air = 150
+const air_in_sun = 3
+
+// A crew plans to reach home with this much.
+const reserve_air = 4
+const rover_speed = 40
+
+// A crew keeps up with the railhead on foot while others add to it.
+const walking_km = 2 * section_km
+
+pub type Duty = home | outbound | working | waiting_for_ore | returning
+
+pub type Crew {
+  pub readonly duty: Duty = :home,
+  // Where the crew is, unless it's home.
+  pub readonly km: Size = 0,
+  pub readonly air: Int = full_air,
+}
+  // No crew ever runs out of air.
+  claim 0 < @air <= full_air
+
+pub fn Crew.new() -> Crew { Crew {} }
+
+// The town only ever moves toward its crews, so the drive can't take longer than this.
+fn hours_to_town(km: Size, town_km: Size) -> Int { max(km - town_km, 0).ceil_div(rover_speed) }
+
+pub spec fn Crew.can_get_home(self, town_km: Int) -> Bool {
+  @duty is :home or (@air >= reserve_air and (@air - reserve_air) * rover_speed >= @km - town_km)
+}
+
+pub fn Crew.setting_out(town_km: Size) -> Crew {
+  claim result.can_get_home(town_km)
+
+  Crew { duty: :outbound, km: town_km }
+}
+
+fn air_for_work(land: Land, km: Int, hour: Int) -> Int {
+  claim 1 <= result <= air_in_sun
+
+  if Sky.at(land, km, hour).is_sun_up() { air_in_sun } else { 1 }
+}
+
+// Where the crew will be after another hour, if it doesn't turn home.
+fn Crew.next_site(self, railway: Railway) -> Size { min(@km + rover_speed, railway.railhead_km()) }
+
+// The air that the crew wouldn't need for the drive home from its next site.
+fn Crew.spare_air(self, railway: Railway) -> Int {
+  @air - reserve_air - hours_to_town(@next_site(railway), railway.town_km)
+}
+
+// Predicts how many hours after `now` the crew could work at its next site and still get home,
+// from the sun and the shadows that are coming there. It counts no further than `at_most`.
+pub fn Crew.safe_hours(
+  self,
+  railway: Railway,
+  land: Land,
+  now: Size,
+  at_most: Size = full_air,
+) -> Size {
+  claim if result > 0 {
+    air_for_work(land, @next_site(railway), now) <= @spare_air(railway)
+  }
+
+  site = @next_site(railway)
+  var spare = @spare_air(railway)
+  for hours in 0..at_most {
+    invariant if hours == 0 {
+      spare == @spare_air(railway)
+    } else {
+      air_for_work(land, site, now) <= @spare_air(railway)
+    }
+
+    spare -= air_for_work(land, site, now + hours)
+    if spare < 0 { return hours }
+  }
+
+  at_most
+}
+
+pub fn Crew.pass_hour(edit self, edit railway: Railway, land: Land, now: Size) {
+  proved require @can_get_home(railway.town_km)
+  claim @can_get_home(railway.town_km)
+  claim railway.town_km == old railway.town_km
+
+  // A crew with no safe time left turns home, and a crew that has turned doesn't turn back.
+  claim if (old self).safe_hours(old railway, land, now, 1) == 0 or old @duty is :returning {
+    @duty is :home or (@duty is :returning and @km == old @km - rover_speed)
+  }
+
+  if @duty is :home { return }
+  if @duty is :returning or @safe_hours(railway, land, now, at_most: 1) == 0 {
+    @drive_home(railway.town_km)
+    return
+  }
+
+  is_on_site = railway.railhead_km() - @km <= walking_km
+  @km = @next_site(railway)
+  if is_on_site {
+    @duty = if railway.can_pay() { :working } else { :waiting_for_ore }
+    @air -= air_for_work(land, @km, now)
+    railway.work()
+  } else {
+    @duty = :outbound
+    @air -= 1
+  }
+
+  if railway.next_section() is none { @duty = :returning }
+}
+
+fn Crew.drive_home(edit self, town_km: Size) {
+  proved require @duty is not :home and @can_get_home(town_km)
+
+  @air -= 1
+  @km = max(@km - rover_speed, town_km)
+  @duty = if @km == town_km { :home } else { :returning }
+}
