@@ -13,7 +13,7 @@ pub table Ground | price: Size | work_hours: Size {
   rim            | 14          | 8
 }
 
-pub data Rim { km: Int, meters: Int }
+pub data Rim { km: Size, meters: Int }
 
 // `rate` is the tonnes that the town can mine in an hour. A lookout is a place where a standing
 // town sees the sun rise twice.

@@ -1,0 +1,28 @@
+fn sky_with_sun_at(altitude: F64) -> Sky {
+  Sky { altitude, skyline: 0.0, radius: 0.7, strength: 1.0 }
+}
+
+test "sunlight charges and heats, and darkness drains and cools" {
+  var vitals = Vitals { power: 5000, heat: 5000 }
+  expect vitals.pass_hour(sky_with_sun_at(8.0), 100) is none
+  expect vitals == Vitals { power: 5505, heat: 5560 }
+  expect vitals.pass_hour(sky_with_sun_at(-1.0), 0) is none
+  expect vitals == Vitals { power: 5460, heat: 5280 }
+}
+
+test "half a sun gives power without heat" {
+  var vitals = Vitals { power: 5000, heat: 5000 }
+  _ = vitals.pass_hour(sky_with_sun_at(0.0), 0)
+  expect vitals == Vitals { power: 5280, heat: 5000 }
+}
+
+test "too much heat damages the hull" {
+  var vitals = Vitals { heat: 9900 }
+  expect vitals.pass_hour(sky_with_sun_at(2.0), 0) == :overheating and vitals.hull == 9800
+}
+
+test "the last of the battery is safe to use, and then the hull suffers" {
+  var vitals = Vitals { power: 45, hull: 50 }
+  expect vitals.spare_power() == 0 and vitals.pass_hour(sky_with_sun_at(-2.0), 0) is none
+  expect vitals.pass_hour(sky_with_sun_at(-2.0), 0) == :blackout and vitals.hull == 0
+}
