@@ -1,0 +1,127 @@
+// The whole game, an hour at a time. Nothing in it is random, so a copy of a Town can be run ahead
+// to see its future.
+import ./crew { Crew }
+import ./land { Land }
+import ./orbit { equator_km }
+import ./railway { Railway }
+import ./sky { Sky }
+import ./vitals { Harm, Vitals }
+
+// In km/h. Dawn's own top speed is 6.
+pub const top_speed = 10
+pub type Speed = Int where 0 <= it <= top_speed
+
+pub const crew_count = 3
+
+// What it takes from the battery to charge a rover and fill its air tanks.
+pub const dispatch_power = 600
+
+// What the town did in its latest hour.
+pub type Activity = standing | rolling | out_of_track | out_of_power
+
+pub type Outcome = circled | wrecked
+
+pub type Event =
+  | crew_turned(crew: Size)
+  | crew_home(crew: Size)
+  | out_of_track
+  | out_of_ore
+  | harmed(Harm)
+  | ended(Outcome)
+
+pub type Refusal = no_crew_home | not_enough_power | track_complete
+
+pub type Town {
+  pub readonly land: Frozen<Land>,
+  pub readonly railway: Railway,
+  pub readonly crews: List<Crew>,
+  pub readonly hour: Size = 0,
+  pub readonly vitals: Vitals = Vitals {},
+  pub readonly activity: Activity = :standing,
+  // What harmed the town in its latest hour.
+  pub readonly harm: Harm? = none,
+  pub speed: Speed = 4,
+}
+  // Every crew that's out has the air to drive home.
+  claim every crew in @crews { crew.can_get_home(@railway.town_km) }
+
+pub fn Town.new(take land: Land) -> Town {
+  railway = Railway.new(land.sections)
+  Town { land: Frozen.of(land), railway, crews: List.filled(crew_count, Crew.new()) }
+}
+
+pub fn Town.km(self) -> Size { @railway.town_km }
+
+pub fn Town.sky(self) -> Sky { Sky.at(@land.value, @km(), @hour) }
+
+pub fn Town.outcome(self) -> Outcome? {
+  if @vitals.hull == 0 { :wrecked } else if @km() >= equator_km { :circled } else { none }
+}
+
+// Sends out the first crew that's home, and returns its number.
+pub fn Town.send_crew(edit self) -> Size {
+  if @railway.next_section() is none { fail Refusal.track_complete }
+  number = @crews.find_where(crew => crew.duty is :home) else fail Refusal.no_crew_home
+  if @vitals.spare_power() < dispatch_power { fail Refusal.not_enough_power }
+  @vitals.power -= dispatch_power
+  @crews[number] = Crew.setting_out(@km())
+  number
+}
+
+// Returns what's worth telling the player. Once the game has ended, time stands still.
+pub fn Town.pass_hour(edit self) -> List<Event> {
+  var events = List<Event>()
+  if @outcome() is not none { return events }
+
+  used = @roll(edit events)
+  @run_crews(edit events)
+  @hour += 1
+
+  harm = @vitals.pass_hour(@sky(), used)
+  if harm is some(kind) and harm != @harm { events.push(:harmed(kind)) }
+  @harm = harm
+
+  if @outcome() is some(outcome) { events.push(:ended(outcome)) }
+  events
+}
+
+fn motor_power(km: Size) -> Size { km * (km + 3) }
+
+// Goes as near to the set speed as the track and the battery allow. Returns the power used.
+fn Town.roll(edit self, edit events: List<Event>) -> Size {
+  var km = min(@speed, @railway.km_ahead())
+  while motor_power(km) > @vitals.spare_power() { km -= 1 }
+
+  activity: Activity = if km > 0 {
+    :rolling
+  } else if @speed == 0 {
+    :standing
+  } else if @railway.km_ahead() == 0 {
+    :out_of_track
+  } else {
+    :out_of_power
+  }
+
+  if activity is :out_of_track and @activity is not :out_of_track { events.push(:out_of_track) }
+  @activity = activity
+  @railway.roll(km)
+  motor_power(km)
+}
+
+fn Town.run_crews(edit self, edit events: List<Event>) {
+  could_pay = @railway.can_pay()
+  for number in 0..@crews.size {
+    invariant every crew in @crews { crew.can_get_home(@railway.town_km) }
+
+    before = @crews[number].duty
+    @crews[number].pass_hour(edit @railway, @land.value, @hour)
+    duty = @crews[number].duty
+    if duty == before { continue }
+    if duty is :returning { events.push(:crew_turned(number)) }
+    if duty is :home { events.push(:crew_home(number)) }
+  }
+
+  if could_pay and not @railway.can_pay() and @railway.next_section() is not none {
+    events.push(:out_of_ore)
+  }
+}
