@@ -2,6 +2,7 @@
 // to see its future.
 import ./crew { Crew }
 import ./land { Land }
+import ./mine { Mine, drill_power }
 import ./orbit { equator_km }
 import ./railway { Railway }
 import ./sky { Sky }
@@ -17,13 +18,15 @@ pub const crew_count = 3
 pub const dispatch_power = 600
 
 // What the town did in its latest hour.
-pub type Activity = standing | rolling | out_of_track | out_of_power
+pub type Activity = standing | rolling | mining | out_of_track | out_of_power
 
 pub type Outcome = circled | wrecked
 
 pub type Event =
   | crew_turned(crew: Size)
   | crew_home(crew: Size)
+  | arrived(mine: Size)
+  | stop_ended(mine: Size)
   | out_of_track
   | out_of_ore
   | harmed(Harm)
@@ -35,6 +38,8 @@ pub type Town {
   pub readonly land: Frozen<Land>,
   pub readonly railway: Railway,
   pub readonly crews: List<Crew>,
+  // In order from east to west.
+  pub readonly mines: List<Mine>,
   pub readonly hour: Size = 0,
   pub readonly vitals: Vitals = Vitals {},
   pub readonly activity: Activity = :standing,
@@ -47,7 +52,8 @@ pub type Town {
 
 pub fn Town.new(take land: Land) -> Town {
   railway = Railway.new(land.sections)
-  Town { land: Frozen.of(land), railway, crews: List.filled(crew_count, Crew.new()) }
+  mines = land.lodes.map(lode => Mine.new(lode))
+  Town { land: Frozen.of(land), railway, mines, crews: List.filled(crew_count, Crew.new()) }
 }
 
 pub fn Town.km(self) -> Size { @railway.town_km }
@@ -56,6 +62,15 @@ pub fn Town.sky(self) -> Sky { Sky.at(@land.value, @km(), @hour) }
 
 pub fn Town.outcome(self) -> Outcome? {
   if @vitals.hull == 0 { :wrecked } else if @km() >= equator_km { :circled } else { none }
+}
+
+// The number of the first mine that the town hasn't passed, or one past the last.
+pub fn Town.next_mine(self) -> Size { @mines.partition_point(mine => mine.lode.km < @km()) }
+
+pub fn Town.schedule_stop(edit self, mine: Size, hours: Size) {
+  require mine < @mines.size
+
+  @mines[mine].schedule(hours)
 }
 
 // Sends out the first crew that's home, and returns its number.
@@ -73,7 +88,7 @@ pub fn Town.pass_hour(edit self) -> List<Event> {
   var events = List<Event>()
   if @outcome() is not none { return events }
 
-  used = @roll(edit events)
+  used = if @mine_to_work() is some(mine) { @dig(mine, edit events) } else { @roll(edit events) }
   @run_crews(edit events)
   @hour += 1
 
@@ -85,12 +100,39 @@ pub fn Town.pass_hour(edit self) -> List<Event> {
   events
 }
 
+// The town digs whenever it's standing on ore, whether by the schedule or at a speed of 0.
+fn Town.mine_to_work(self) -> Size? {
+  number = @next_mine()
+  mine = try @mines.get(number)
+  is_stopped = mine.stop_hours > 0 or @speed == 0
+  if mine.lode.km == @km() and mine.tonnes_left > 0 and is_stopped { number } else { none }
+}
+
+// Returns the power used.
+fn Town.dig(edit self, mine: Size, edit events: List<Event>) -> Size {
+  has_power = @vitals.spare_power() >= drill_power
+  if @mines[mine].stop_hours == 1 { events.push(:stop_ended(mine)) }
+  @railway.add_ore(@mines[mine].pass_hour(has_power))
+  @activity = if has_power { :mining } else { :out_of_power }
+  if has_power { drill_power } else { 0 }
+}
+
+// The first mine with a scheduled stop in the next `km` of track.
+fn Town.stop_within(self, km: Int) -> Size? {
+  @mines.find_where(mine => mine.stop_hours > 0 and @km() < mine.lode.km <= @km() + km)
+}
+
 fn motor_power(km: Size) -> Size { km * (km + 3) }
 
-// Goes as near to the set speed as the track and the battery allow. Returns the power used.
+// Goes as near to the set speed as the track, the battery and the stops allow.
+// Returns the power used.
 fn Town.roll(edit self, edit events: List<Event>) -> Size {
   var km = min(@speed, @railway.km_ahead())
   while motor_power(km) > @vitals.spare_power() { km -= 1 }
+  if @stop_within(km) is some(mine) {
+    km = @mines[mine].lode.km - @km()
+    events.push(:arrived(mine))
+  }
 
   activity: Activity = if km > 0 {
     :rolling

@@ -1,3 +1,5 @@
+import ./land { Lode }
+
 fn Town.pass_hours(edit self, hours: Int) -> List<Event> {
   var events = List<Event>()
   for _ in 0..hours { events.append(@pass_hour()) }
@@ -48,4 +50,44 @@ test "a crew isn't sent on the last of the battery" {
   town.vitals.power = 644
   expect town.send_crew() fails :not_enough_power
   expect town.vitals.power == 644 and town.crews.all(crew => crew.duty is :home)
+}
+
+fn with_lodes_at(places: [Int]) -> Town {
+  lodes = places.map(km => Lode { name: "Goya", km, tonnes: 45, rate: 10 })
+  Town.new(Land { ..Land.flat(), lodes })
+}
+
+test "the town halts right on a scheduled lode, digs for its hours and goes on" {
+  var town = with_lodes_at([5, 9, 10])
+  town.schedule_stop(1, 2)
+  town.schedule_stop(2, 1)
+  expect town.pass_hours(3) == [:arrived(1)] and town.km() == 9 and town.railway.ore == 200
+  expect town.pass_hours(2) == [:stop_ended(1)] and town.km() == 9 and town.railway.ore == 220
+  expect town.pass_hours(3) == [:arrived(2), :stop_ended(2)] and town.km() == 14
+  expect town.mines.map(mine => mine.tonnes_left) == [45, 25, 35]
+}
+
+test "a stop ends when the ore does" {
+  var town = with_lodes_at([4])
+  town.schedule_stop(0, 99)
+  expect town.pass_hours(7) == [:arrived(0), :stop_ended(0)]
+  expect town.km() == 8 and town.railway.ore == 245
+}
+
+test "a stop can be cut short, or drawn out by standing still" {
+  (speed, ore) = each((4, 210), (0, 240))
+  var town = with_lodes_at([4])
+  town.schedule_stop(0, 2)
+  _ = town.pass_hours(2)
+  town.schedule_stop(0, 0)
+  town.speed = speed
+  _ = town.pass_hours(3)
+  expect town.railway.ore == ore and town.km() == 4 + 3 * speed
+}
+
+test "the drills need power" {
+  var town = with_lodes_at([0])
+  town.schedule_stop(0, 1)
+  town.vitals.power = 59
+  expect town.pass_hour() == [:stop_ended(0)] and town.railway.ore == 200
 }
