@@ -6,6 +6,7 @@ import ./mine { Mine, drill_power }
 import ./orbit { equator_km }
 import ./railway { Railway }
 import ./sky { Sky }
+import ./sunwatch { Observation, Sighting, Sunwatch }
 import ./vitals { Harm, Vitals }
 
 // In km/h. Dawn's own top speed is 6.
@@ -23,6 +24,9 @@ pub type Activity = standing | rolling | mining | out_of_track | out_of_power
 pub type Outcome = circled | wrecked
 
 pub type Event =
+  | saw(Sighting)
+  | sun_reversed
+  | sun_resumed
   | crew_turned(crew: Size)
   | crew_home(crew: Size)
   | arrived(mine: Size)
@@ -45,6 +49,8 @@ pub type Town {
   pub readonly activity: Activity = :standing,
   // What harmed the town in its latest hour.
   pub readonly harm: Harm? = none,
+  sunwatch: Sunwatch = :sun_up,
+  pub readonly double_sunrises: Size = 0,
   pub speed: Speed = 4,
 }
   // Every crew that's out has the air to drive home.
@@ -92,7 +98,9 @@ pub fn Town.pass_hour(edit self) -> List<Event> {
   @run_crews(edit events)
   @hour += 1
 
-  harm = @vitals.pass_hour(@sky(), used)
+  sky = @sky()
+  @watch_sun(sky, edit events)
+  harm = @vitals.pass_hour(sky, used)
   if harm is some(kind) and harm != @harm { events.push(:harmed(kind)) }
   @harm = harm
 
@@ -166,4 +174,21 @@ fn Town.run_crews(edit self, edit events: List<Event>) {
   if could_pay and not @railway.can_pay() and @railway.next_section() is not none {
     events.push(:out_of_ore)
   }
+}
+
+fn Town.watch_sun(edit self, sky: Sky, edit events: List<Event>) {
+  is_sun_backing_up = orbit.is_backing_up(@hour)
+  if is_sun_backing_up != orbit.is_backing_up(@hour - 1) {
+    events.push(if is_sun_backing_up { :sun_reversed } else { :sun_resumed })
+  }
+
+  seen = Observation {
+    is_sun_up: sky.is_sun_up(),
+    is_sun_backing_up,
+    has_town_moved: @activity is :rolling,
+  }
+
+  sighting = @sunwatch.observe(seen) else return
+  if sighting is :double_sunrise { @double_sunrises += 1 }
+  events.push(:saw(sighting))
 }

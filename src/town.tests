@@ -1,4 +1,4 @@
-import ./land { Lode }
+import ./land { Lode, Rim }
 
 fn Town.pass_hours(edit self, hours: Int) -> List<Event> {
   var events = List<Event>()
@@ -9,7 +9,7 @@ fn Town.pass_hours(edit self, hours: Int) -> List<Event> {
 test "the town rolls at its set speed until the track ends" {
   var town = Town.new(Land.flat())
   town.speed = 7
-  expect town.pass_hours(42).is_empty() and town.km() == 294
+  expect town.pass_hours(42) == [:saw(:sunset)] and town.km() == 294
   expect town.pass_hours(5) == [:out_of_track] and town.km() == 300
 }
 
@@ -90,4 +90,49 @@ test "the drills need power" {
   town.schedule_stop(0, 1)
   town.vitals.power = 59
   expect town.pass_hour() == [:stop_ended(0)] and town.railway.ore == 200
+}
+
+// A town that's standing at `km` when the clock reads `hour`.
+fn parked(take land: Land, km: Size, hour: Size) -> Town {
+  var town = Town.new(land)
+  town.railway.add_ore(km)
+  while town.railway.railhead_km() < km { town.railway.work() }
+  town.railway.roll(km)
+  town.speed = 0
+  town.hour = hour
+  town.sunwatch = if town.sky().is_sun_up() { :sun_up } else { :sun_down }
+  town
+}
+
+test "a town that waits at a lookout sees the sun rise twice, unharmed" (
+  seed: u32,
+  is_second: Bool,
+) {
+  land = Land.from_seed(seed)
+  year = if is_second { 1 } else { 0 }
+  lookout = land.lodes.filter(lode => lode.is_lookout)[year]
+  var town = parked(land, lookout.km, orbit.first_perihelion + year * orbit.year_hours - 200)
+  expect town.pass_hours(380)
+    == [:saw(:sunrise), :sun_reversed, :saw(:backward_sunset), :sun_resumed, :saw(:double_sunrise)]
+  expect town.double_sunrises == 1
+}
+
+test "wherever the town stands, it celebrates just if the sun rose there twice" {
+  lookout = Land.from_seed(0).lodes.filter(lode => lode.is_lookout)[0]
+  cratered = Land { ..Land.flat(), rims: [Rim { km: lookout.km - 110, meters: 900 }] }
+  var doubles = 0
+  for km in lookout.km - 200..lookout.km + 100 {
+    var town = parked(cratered, km, 0), rises = 0, celebrations = 0
+    for _ in 0..1000 {
+      town.vitals = Vitals {}  // It has to outlive any weather.
+      was_dark = town.sky().light() == 0.0
+      celebrations += town.pass_hour().count(event => event is :saw(:double_sunrise))
+      if was_dark and town.sky().light() > 0.0 { rises += 1 }
+    }
+
+    expect celebrations == rises - 1
+    doubles += celebrations
+  }
+
+  expect 40 <= doubles <= 100
 }
