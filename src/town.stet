@@ -91,6 +91,9 @@ pub fn Town.send_crew(edit self) -> Size {
 
 // Returns what's worth telling the player. Once the game has ended, time stands still.
 pub fn Town.pass_hour(edit self) -> List<Event> {
+  claim if (old self).outcome() is none { @hour == old @hour + 1 }
+  claim identical(@land, old @land)
+
   var events = List<Event>()
   if @outcome() is not none { return events }
 
