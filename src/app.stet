@@ -1,7 +1,92 @@
-// A game in progress. This module knows nothing about the screen.
+// A game in progress: the town, its forecast, its log and the player's orders. This module knows
+// nothing about the screen.
+import ./forecast { Forecast, first_harm }
+import ./land { Land }
+import ./logbook { Entry }
+import ./town { Refusal, Town, top_speed }
+import ./words { crew_names }
 
-pub type App { pub readonly hour: Size = 0 }
+// How long an hour on Mercury takes for the player.
+pub table Pace | hour: Duration {
+  slow         | 400ms
+  brisk        | 140ms
+  fast         | 40ms
+}
 
-pub fn App.new() -> App { App {} }
+// Harm that's fewer than this many hours away slows the game down.
+const warning_hours = 36
 
-pub fn App.pass_hour(edit self) { @hour += 1 }
+pub type App {
+  pub readonly town: Town,
+  pub readonly forecast: Forecast,
+  pub readonly log: List<Entry>,
+  // The number of the mine whose stop the player is scheduling.
+  pub readonly selected: Size = 0,
+  pub pace: Pace = :slow,
+  pub is_paused: Bool = true,
+}
+  // The forecast is never out of date.
+  claim identical(@forecast, Forecast.of(@town))
+
+pub fn App.new(seed: u32) -> App {
+  town = Town.new(Land.from_seed(seed))
+  opening = Entry {
+    hour: 0,
+    tone: :notable,
+    text: "Map {seed}. We head west, with the dawn at our backs.",
+  }
+
+  App { forecast: Forecast.of(town), town, log: [opening] }
+}
+
+pub fn App.is_in_danger(self) -> Bool {
+  first_harm(@forecast.as_planned) is some((_, hours)) and hours < warning_hours
+}
+
+pub fn App.pass_hour(edit self) {
+  was_in_danger = @is_in_danger()
+  events = @town.pass_hour()
+  @forecast = Forecast.of(@town)
+  @log.append(events.map(event => Entry.of(event, @town)))
+  @selected = max(@selected, @town.next_mine())
+  if events.has(:saw(:double_sunrise)) or (@is_in_danger() and not was_in_danger) { @pace = :slow }
+}
+
+pub fn App.change_speed(edit self, change: Int) {
+  @town.speed = (@town.speed + change).clamp(0, top_speed)
+  @forecast = Forecast.of(@town)
+}
+
+table refusal_text(refusal: Refusal) -> Str {
+  :no_crew_home     => "Every crew is already out."
+  :not_enough_power => "There isn't enough power to charge a rover."
+  :track_complete   => "The track is complete. The crews can rest."
+}
+
+pub fn App.send_crew(edit self) {
+  crew = @town.send_crew() catch refusal {
+    entry = Entry { hour: @town.hour, tone: :warning, text: refusal_text(refusal) }
+    if @log.last()?.text != entry.text { @log.push(entry) }
+    return
+  }
+
+  @forecast = Forecast.of(@town)
+  @log.push(Entry { hour: @town.hour, tone: :routine, text: "{crew_names[crew]}'s crew sets out." })
+}
+
+// Moves the selection among the mines that the town hasn't passed.
+pub fn App.select(edit self, change: Int) {
+  if @town.next_mine() <= @selected + change < @town.mines.size { @selected += change }
+}
+
+// Cancels the stop at the selected mine, or schedules one that's long enough to empty it.
+pub fn App.toggle_stop(edit self) {
+  mine = @town.mines.get(@selected) else return
+  @lengthen_stop(if mine.stop_hours > 0 { -mine.stop_hours } else { mine.hours_to_empty() })
+}
+
+pub fn App.lengthen_stop(edit self, hours: Int) {
+  mine = @town.mines.get(@selected) else return
+  @town.schedule_stop(@selected, max(mine.stop_hours + hours, 0))
+  @forecast = Forecast.of(@town)
+}

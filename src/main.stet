@@ -10,7 +10,11 @@ import ./app { App }
 import ./view
 
 // Keep a crawling town in Mercury's twilight for one lap of the planet.
-data Options is cli.Cli {}
+data Options {
+  map: u32?,  // the number of a map to play, instead of a random one
+}
+
+Options is cli.Cli { map as "--map NUMBER" }
 
 // How long the program has to finish after a signal such as SIGTERM.
 const time_to_stop = 5s
@@ -29,8 +33,8 @@ fn run_on_screen(edit app: App) -> ui.Ending {
 }
 
 fn main() -> u8 {
-  _ = cli.read<Options>("sunrise") catch e { return cli.report(e) }
-  var app = App.new()
+  options = cli.read<Options>("sunrise") catch e { return cli.report(e) }
+  var app = App.new(options.map else u32(Random.below(10_000)))
   ending = run_on_screen(edit app) catch e {
     return io.report(1, "sunrise: can't use the terminal: {e}")
   }

@@ -81,6 +81,8 @@ pub fn Town.schedule_stop(edit self, mine: Size, hours: Size) {
 
 // Sends out the first crew that's home, and returns its number.
 pub fn Town.send_crew(edit self) -> Size {
+  claim if fails { identical(self, old self) }
+
   if @railway.next_section() is none { fail Refusal.track_complete }
   number = @crews.find_where(crew => crew.duty is :home) else fail Refusal.no_crew_home
   if @vitals.spare_power() < dispatch_power { fail Refusal.not_enough_power }

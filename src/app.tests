@@ -1,0 +1,42 @@
+test "an order changes the forecast at once" {
+  var app = App.new(1)
+  expect app.forecast.as_planned[0].km == 4
+  app.change_speed(99)
+  expect app.forecast.as_planned[0].km == 10
+  app.change_speed(-99)
+  expect app.forecast.as_planned[0].km == 0
+}
+
+test "a stop can be scheduled, shortened and canceled" {
+  var app = App.new(1)
+  app.select(-1)
+  app.select(1)
+  app.toggle_stop()
+  app.lengthen_stop(-2)
+  expect app.town.mines[1].stop_hours == app.town.mines[1].hours_to_empty() - 2
+  app.toggle_stop()
+  expect app.town.mines.all(mine => mine.stop_hours == 0)
+}
+
+test "the selection moves on when the town passes its mine" {
+  var app = App.new(1)
+  while app.town.km() <= app.town.mines[0].lode.km { app.pass_hour() }
+  expect app.selected == 1
+}
+
+test "a refusal is logged once, however long the key is held" {
+  var app = App.new(1)
+  for _ in 0..9 { app.send_crew() }
+  expect app.log[3..].map(entry => entry.text)
+    == ["Cleo's crew sets out.", "Every crew is already out."]
+}
+
+test "the game slows down once, when harm comes near" {
+  var app = App.new(1)
+  app.pace = :fast
+  while app.pace is :fast { app.pass_hour() }
+  expect first_harm(app.forecast.as_planned) is some((_, 35))
+  app.pace = :fast
+  app.pass_hour()
+  expect app.pace is :fast
+}

@@ -1,0 +1,46 @@
+// What the town's log says about each event.
+import ./town { Event, Town }
+import ./words { crew_names }
+
+pub type Tone = routine | notable | warning | celebration
+
+pub data Entry { hour: Size, tone: Tone, text: Text }
+
+// `town` is as the event left it.
+pub fn Entry.of(event: Event, town: Town) -> Entry {
+  (tone, text) = describe(event, town)
+  Entry { hour: town.hour, tone, text }
+}
+
+fn describe(event: Event, town: Town) -> (Tone, Text) {
+  match event {
+    :saw(:sunrise) => (:routine, "Sunrise. The panels wake.")
+    :saw(:sunset) if town.sky().skyline > 0.0 => (:routine, "A crater rim hides the sun.")
+    :saw(:sunset) => (:routine, "We have outrun the sun.")
+    :saw(:backward_sunset) => (:notable, "The sun has set where it rose! Wait for it...")
+    :saw(:double_sunrise) => (:celebration, "★ DOUBLE SUNRISE! {festival(town.double_sunrises)} ★")
+    :sun_reversed => (:notable, "The sun halts in the sky, and starts to back up.")
+    :sun_resumed => (:notable, "The sun halts again, and turns forward.")
+    :crew_turned(crew) => (:routine, "{crew_names[crew]}'s crew turns for home.")
+    :crew_home(crew) => (:notable, "{crew_names[crew]}'s crew is home, and ready to go again.")
+    :arrived(mine) => (:routine, "Drills down at {town.mines[mine].lode.name}.")
+    :stop_ended(mine) => {
+      site = town.mines[mine]
+      (
+        :routine,
+        "The stop at {site.lode.name} ends, with {site.lode.tonnes - site.tonnes_left} t dug.",
+      )
+    }
+    :out_of_track => (:warning, "Brakes on! This is the end of the finished track.")
+    :out_of_ore => (:warning, "There isn't enough ore for the next section.")
+    :harmed(:overheating) => (:warning, "Overheating! The hull is warping. Get into the dark.")
+    :harmed(:blackout) => (:warning, "Blackout! The hull is freezing. We need the sun.")
+    :ended(:circled) => (:celebration, "★ Our own first rails! We have circled Mercury. ★")
+    :ended(:wrecked) => (:warning, "The hull has failed. Everyone takes to the rovers.")
+  }
+}
+
+table festival(double_sunrises: Size) -> Str {
+  1    => "Bells, and breakfast twice over."
+  else => "Again! We dance until third breakfast."
+}
