@@ -57,6 +57,11 @@ pub fn App.change_speed(edit self, change: Int) {
   @forecast = Forecast.of(@town)
 }
 
+pub fn App.run_for_it(edit self) {
+  @town.run_for_it()
+  @forecast = Forecast.of(@town)
+}
+
 table refusal_text(refusal: Refusal) -> Str {
   :no_crew_home     => "Every crew is already out."
   :not_enough_power => "There isn't enough power to charge a rover."

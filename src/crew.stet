@@ -47,15 +47,12 @@ fn air_for_work(land: Land, km: Int, hour: Int) -> Int {
   if Sky.at(land, km, hour).is_sun_up() { air_in_sun } else { 1 }
 }
 
-// Where the crew will be after another hour, if it doesn't turn home.
-fn Crew.next_site(self, railway: Railway) -> Size { min(@km + rover_speed, railway.railhead_km()) }
-
-// The air that the crew wouldn't need for the drive home from its next site.
+// The air that the crew wouldn't need for the drive home from the railhead.
 fn Crew.spare_air(self, railway: Railway) -> Int {
-  @air - reserve_air - hours_to_town(@next_site(railway), railway.town_km)
+  @air - reserve_air - hours_to_town(railway.railhead_km(), railway.town_km)
 }
 
-// Predicts how many hours after `now` the crew could work at its next site and still get home,
+// Predicts how many hours after `now` the crew could work at the railhead and still get home,
 // from the sun and the shadows that are coming there. It counts no further than `at_most`.
 pub fn Crew.safe_hours(
   self,
@@ -65,10 +62,10 @@ pub fn Crew.safe_hours(
   at_most: Size = full_air,
 ) -> Size {
   claim if result > 0 {
-    air_for_work(land, @next_site(railway), now) <= @spare_air(railway)
+    air_for_work(land, railway.railhead_km(), now) <= @spare_air(railway)
   }
 
-  site = @next_site(railway)
+  site = railway.railhead_km()
   var spare = @spare_air(railway)
   for hours in 0..at_most {
     invariant if hours == 0 {
@@ -101,7 +98,7 @@ pub fn Crew.pass_hour(edit self, edit railway: Railway, land: Land, now: Size) {
   }
 
   is_on_site = railway.railhead_km() - @km <= walking_km
-  @km = @next_site(railway)
+  @km = min(@km + rover_speed, railway.railhead_km())
   if is_on_site {
     @duty = if railway.can_pay() { :working } else { :waiting_for_ore }
     @air -= air_for_work(land, @km, now)

@@ -1,6 +1,6 @@
 // The forecast has no model of its own. It runs a copy of the town ahead, by the game's own rules.
 import ./sky { Sky }
-import ./town { Activity, Town, top_speed }
+import ./town { Activity, Town }
 import ./vitals { Harm, Vitals, heat_change }
 
 // This is long enough to take in the whole of a double sunrise.
@@ -82,8 +82,7 @@ fn linger(take standing: Town) -> Linger {
 // A crater's shadow doesn't count as an escape, since the sun goes on climbing behind the rim.
 // Nor does being stuck in the last of the night.
 fn can_escape(take town: Town) -> Bool {
-  town.speed = top_speed
-  for mine in town.next_mine()..town.mines.size { town.schedule_stop(mine, 0) }
+  town.run_for_it()
   for _ in 0..horizon_hours {
     _ = town.pass_hour()
     if town.harm is not none { return false }

@@ -79,6 +79,12 @@ pub fn Town.schedule_stop(edit self, mine: Size, hours: Size) {
   @mines[mine].schedule(hours)
 }
 
+// Cancels every stop, and goes to top speed.
+pub fn Town.run_for_it(edit self) {
+  @speed = top_speed
+  for edit mine in @mines { mine.schedule(0) }
+}
+
 // Sends out the first crew that's home, and returns its number.
 pub fn Town.send_crew(edit self) -> Size {
   claim if fails { identical(self, old self) }

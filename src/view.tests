@@ -1,11 +1,65 @@
 // A Session runs the view with no terminal.
 
-// Returns the text on the screen after these keys are typed.
-fn screen_after(keys: Str) -> Text {
-  var app = App.new(1), session = ui.Session.new((40, 10))
-  session.send_keys(keys)
-  frame = session.render((edit provider) => with ui.View = edit provider { show(edit app) })
-  frame.text()
+const right = "\x1b[C"
+const down = "\x1b[B"
+
+type Player { app: App, session: ui.Session }
+
+fn Player.new(size: (Int, Int) = (80, 24)) -> Player {
+  Player { app: App.new(1), session: ui.Session.new(size) }
 }
 
-test "a full stop waits an hour" { expect screen_after("..").contains("Day 1 02:00") }
+// Returns the text on the screen after these keys.
+fn Player.press(edit self, keys: Str) -> Text {
+  @session.send_keys(keys)
+  @session.render((edit provider) => with ui.View = edit provider { show(edit @app) }).text()
+}
+
+fn Player.wait(edit self, time: Duration) -> Text {
+  @session.advance(time)
+  @press("")
+}
+
+test "the keys set the speed, send a crew and schedule a stop" {
+  var player = Player.new()
+  expect player.press(right).contains("Speed 5 km/h")
+
+  // Its 137 spare units of air cover 66 hours until dawn at the railhead, and 23 in the sun.
+  expect player.press("c.").contains("Ada  outbound    35 km  safe 89h")
+  expect player.press("{down}+++-").contains("/h  2h") and player.app.town.mines[1].stop_hours == 2
+  expect player.press("s").contains("Speed 0 km/h")
+  expect player.press("r").contains("Speed 10 km/h")
+}
+
+test "time passes at the chosen pace, and not in a pause" {
+  var player = Player.new()
+  expect player.wait(5s).contains("Day 1 00:00  PAUSED")
+  _ = player.press(" ")
+  expect player.wait(400ms).contains("Day 1 01:00  >")
+  _ = player.press("3")
+  expect player.wait(40ms).contains("Day 1 02:00  >>>")
+  _ = player.press(" ")
+  expect player.wait(5s).contains("Day 1 02:00  PAUSED")
+}
+
+test "the game waits while the terminal is too small" {
+  var player = Player.new()
+  _ = player.press(" ")
+  player.session.resize((79, 24))
+  expect player.press("").contains("80 by 24")
+  _ = player.wait(5s)
+  expect player.app.town.hour == 0
+}
+
+test "any keys can be pressed on a screen of any size" (columns: u8, rows: u8, choices: List<u8>) {
+  var player = Player.new()
+  _ = player.press("")
+  for choice in choices {
+    events = player.session.active_events()
+    player.session.send_event(events[choice % events.size])
+    _ = player.wait(400ms)
+  }
+
+  player.session.resize((Int(columns), Int(rows)))
+  _ = player.press("")
+}
