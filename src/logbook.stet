@@ -15,7 +15,7 @@ pub fn Entry.of(event: Event, town: Town) -> Entry {
 fn describe(event: Event, town: Town) -> (Tone, Text) {
   match event {
     :saw(:sunrise) => (:routine, "Sunrise. The panels wake.")
-    :saw(:sunset) if town.sky().skyline > 0.0 => (:routine, "A crater rim hides the sun.")
+    :saw(:sunset) if town.sky().is_in_shadow() => (:routine, "A crater rim hides the sun.")
     :saw(:sunset) => (:routine, "We have outrun the sun.")
     :saw(:backward_sunset) => (:notable, "The sun has set where it rose! Wait for it...")
     :saw(:double_sunrise) => (:celebration, "★ DOUBLE SUNRISE! {festival(town.double_sunrises)} ★")

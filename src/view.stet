@@ -2,6 +2,7 @@
 import extra/term_ui as ui
 import ./app { App, Pace }
 import ./dashboard { muted }
+import ./strip
 import ./town { top_speed }
 
 const min_columns = 80
@@ -15,7 +16,7 @@ pub fn show(edit app: App) {
     if columns < min_columns or rows < min_rows {
       ui.text("The town is waiting for a terminal of at least {min_columns} by {min_rows}.")
     } else {
-      bridge(app, rows)
+      bridge(app, columns, rows)
       take_orders(edit app)
     }
   })
@@ -24,10 +25,11 @@ pub fn show(edit app: App) {
 }
 
 // The main screen.
-fn bridge(app: App, rows: Size) {
+fn bridge(app: App, columns: Size, rows: Size) {
   dashboard.header(app)
   ui.spacer()
   dashboard.gauges(app.town)
+  strip.show(app, columns)
   ui.row(() => {
     ui.column(width: :fixed(46), () => dashboard.stops(app))
     ui.column(() => dashboard.crews(app.town))

@@ -63,3 +63,24 @@ test "any keys can be pressed on a screen of any size" (columns: u8, rows: u8, c
   player.session.resize((Int(columns), Int(rows)))
   _ = player.press("")
 }
+
+fn row_of(screen: Str, title: Str) -> Text {
+  screen.lines().first_where(row => row.starts_with(title)) else panic("there's no {title} row")
+}
+
+test "the strip counts down the time to linger, and r then gets the town away" {
+  var player = Player.new()
+  :then_run(hours) = player.app.forecast.linger else panic("there's time to run")
+  expect player.press("s").contains("Linger {hours}h, then run")
+  expect player.press(".".repeat(hours)).contains("Run for the dark now!")
+  _ = player.press("r" + ".".repeat(30))
+  expect player.app.town.vitals.hull == 10_000 and not player.app.town.sky().is_sun_up()
+}
+
+test "the strip marks harm, stops and the end of the track" {
+  var player = Player.new()
+  screen = player.press("rm")
+  expect row_of(screen, "If stay").contains("█!")
+  for mark in ["·", "◆", "x"] { expect row_of(screen, "On plan").contains(mark) }
+  expect screen.contains("Plan: track ends, ")
+}
