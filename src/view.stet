@@ -2,6 +2,7 @@
 import extra/term_ui as ui
 import ./app { App, Pace }
 import ./dashboard { muted }
+import ./scene
 import ./strip
 import ./town { top_speed }
 
@@ -27,7 +28,7 @@ pub fn show(edit app: App) {
 // The main screen.
 fn bridge(app: App, columns: Size, rows: Size) {
   dashboard.header(app)
-  ui.spacer()
+  scene.show(app.town)
   dashboard.gauges(app.town)
   strip.show(app, columns)
   ui.row(() => {

@@ -1,0 +1,22 @@
+fn sun_pixels(altitude: F64, skyline: F64) -> Int {
+  var frame = Frame.new((21, 7))
+  draw_window(edit frame, Sky { altitude, skyline, radius: 0.68, strength: 1.0 }, 0)
+  text = frame.text()
+  2 * text.count("█") + text.count("▀") + text.count("▄")
+}
+
+test "the window shows as much of the sun as clears the skyline" {
+  // The radius is four whole pixels, so both discs fall on the grid in the same way.
+  whole = sun_pixels(0.68, 0.0)
+  expect whole > 40 and sun_pixels(0.0, 0.0) == whole / 2
+  expect sun_pixels(-0.7, 0.0) == 0 and sun_pixels(2.0, 3.0) == 0
+  expect sun_pixels(6.0, 0.0) > 0
+}
+
+test "the side view shows just the finished track" {
+  var frame = Frame.new((58, 7))
+  draw_side_view(edit frame, Town.new(Land.flat()))
+
+  // The town's front stands on the first of the 30 sections.
+  expect frame.text().lines()[4].trim() == "OoOoOoOo" + "═".repeat(29)
+}
