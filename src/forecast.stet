@@ -8,6 +8,7 @@ pub const horizon_hours = 16 * 24
 
 // The town at the end of a coming hour.
 pub data Prediction {
+  hour: Size,
   km: Size,
   sky: Sky,
   vitals: Vitals,
@@ -51,6 +52,7 @@ fn run_ahead(town: Town) -> List<Prediction> {
 
     events = future.pass_hour()
     predictions.push(Prediction {
+      hour: future.hour,
       km: future.km(),
       sky: future.sky(),
       vitals: future.vitals,

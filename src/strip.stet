@@ -19,7 +19,12 @@ pub fn show(app: App, columns: Size) {
   })
 
   scale = Scale.new(columns - title_width, app.town.hour)
-  scale.row("If stay", forecast.if_staying, hours => sun_cell(hours))
+  scale.row("If stay", forecast.if_staying, hours => {
+    is_last_chance = forecast.linger is :then_run(wait)
+      and hours.any(prediction => prediction.hour == app.town.hour + wait + 1)
+    if is_last_chance { run("r", Style { ..alarm, reverse: true }) } else { sun_cell(hours) }
+  })
+
   scale.row("On plan", forecast.as_planned, hours => sun_cell(hours))
   scale.row("  power", forecast.as_planned, hours => {
     level_cell(hours[0].vitals.power, :green, has_harm(hours, :blackout))
@@ -70,8 +75,6 @@ fn sun_cell(hours: [Prediction]) -> Run {
     return run("★", Style { ..gold, background: :magenta })
   }
 
-  if hours.any(hour => hour.harm is not none) { return run("!", Style { ..alarm, reverse: true }) }
-
   visible = hours.sum(hour => hour.sky.visible()) / F64(hours.size)
   is_shaded = hours.any(hour => hour.sky.is_in_shadow())
   background = if is_shaded { shadow } else { night }
@@ -79,6 +82,10 @@ fn sun_cell(hours: [Prediction]) -> Run {
     Style { color: :black, background: sunlight }
   } else {
     Style { color: :white, background }
+  }
+
+  if hours.any(hour => hour.harm is not none) {
+    return run("!", Style { ..alarm, background: lettering.background })
   }
 
   if hours.any(hour => hour.activity is :out_of_track) { return run("x", lettering) }

@@ -80,7 +80,7 @@ test "the strip counts down the time to linger, and r then gets the town away" {
 test "the strip marks harm, stops and the end of the track" {
   var player = Player.new()
   screen = player.press("rm")
-  expect row_of(screen, "If stay").contains("█!")
+  for mark in ["█r█", "█!"] { expect row_of(screen, "If stay").contains(mark) }
   for mark in ["·", "◆", "x"] { expect row_of(screen, "On plan").contains(mark) }
   expect screen.contains("Plan: track ends, ")
 }
