@@ -16,12 +16,16 @@ pub table Pace | hour: Duration {
 // Harm that's fewer than this many hours away slows the game down.
 const warning_hours = 36
 
+pub type Page = help | bridge | log | leaving
+
 pub type App {
+  pub readonly seed: u32,
   pub readonly town: Town,
   pub readonly forecast: Forecast,
   pub readonly log: List<Entry>,
   // The number of the mine whose stop the player is scheduling.
   pub readonly selected: Size = 0,
+  pub page: Page = :help,
   pub pace: Pace = :slow,
   pub is_paused: Bool = true,
 }
@@ -36,7 +40,7 @@ pub fn App.new(seed: u32) -> App {
     text: "Map {seed}. We head west, with the dawn at our backs.",
   }
 
-  App { forecast: Forecast.of(town), town, log: [opening] }
+  App { seed, forecast: Forecast.of(town), town, log: [opening] }
 }
 
 pub fn App.is_in_danger(self) -> Bool {

@@ -1,14 +1,15 @@
 // How the screen is laid out, and what each key does.
 import extra/term_ui as ui
 import ./app { App, Pace }
-import ./dashboard { muted }
+import ./dashboard { gold, muted, notice }
 import ./scene
 import ./strip
-import ./town { top_speed }
+import ./town { Outcome, top_speed }
 
 const min_columns = 80
 const min_rows = 24
 
+const help: Str = embed "help.txt"
 const key_line = "←→ speed  c crew  ↑↓ lode  m stop  +- hours  Space pause  123 pace  ? help"
 
 // This runs again after every key or timer, so it changes the state only inside a handler.
@@ -16,13 +17,78 @@ pub fn show(edit app: App) {
   ui.with_size((columns, rows) => {
     if columns < min_columns or rows < min_rows {
       ui.text("The town is waiting for a terminal of at least {min_columns} by {min_rows}.")
-    } else {
-      bridge(app, columns, rows)
-      take_orders(edit app)
+      if ui.is_pressed(:char('q')) { ui.quit() }
+      return
+    }
+
+    // Time passes only on the bridge.
+    match app.page {
+      :help => help_page(edit app)
+      :log => log_page(edit app)
+      :leaving => {
+        bridge(app, columns, rows)
+        leaving_dialog(edit app)
+      }
+      :bridge => {
+        bridge(app, columns, rows)
+        if app.town.outcome() is some(outcome) {
+          ending_dialog(edit app, outcome)
+        } else {
+          take_orders(edit app)
+        }
+      }
+    }
+
+    if ui.is_pressed(:char('q')) {
+      is_under_way = app.town.hour > 0 and app.town.outcome() is none
+      if is_under_way { app.page = :leaving } else { ui.quit() }
     }
   })
+}
 
-  if ui.is_pressed(:char('q')) { ui.quit() }
+fn is_dismissed() -> Bool {
+  ui.is_pressed(:enter) or ui.is_pressed(:escape) or ui.is_pressed(:char(' '))
+}
+
+fn help_page(edit app: App) {
+  ui.label("Town of the Double Sunrise", style: gold)
+  for row in help.lines() { ui.label(row) }
+  ui.spacer()
+  ui.label("Enter takes you to the bridge", style: notice)
+  if is_dismissed() or ui.is_pressed(:char('?')) { app.page = :bridge }
+}
+
+fn log_page(edit app: App) {
+  ui.label("The town's log", style: gold)
+  ui.scroll_list("log", app.log.size, follows_end: true, at => dashboard.log_line(app.log[at]))
+  ui.label("↑↓ scroll  Enter back to the bridge", style: muted)
+  if is_dismissed() or ui.is_pressed(:char('l')) { app.page = :bridge }
+}
+
+fn leaving_dialog(edit app: App) {
+  ui.dialog("leaving", "Leave the town?", () => {
+    ui.text("The game isn't saved.")
+    if ui.is_pressed(:char('q'), help: "quit") { ui.quit() }
+    if ui.is_pressed(:escape, help: "stay") or is_dismissed() { app.page = :bridge }
+    ui.key_help()
+  })
+}
+
+fn ending_dialog(edit app: App, outcome: Outcome) {
+  title = match outcome {
+    :circled => "You have circled Mercury!"
+    :wrecked => "The town is lost"
+  }
+
+  ui.dialog("ending", title, () => {
+    ui.label("{app.town.km().with_commas()} km in {(app.town.hour / 24).with_noun("day", "days")}")
+    ui.label("{app.town.railway.mined.with_commas()} t of ore dug")
+    ui.label(app.town.double_sunrises.with_noun("double sunrise", "double sunrises"), style: gold)
+    if ui.is_pressed(:char('a'), help: "this map again") { app = App.new(app.seed) }
+    if ui.is_pressed(:char('l'), help: "log") { app.page = :log }
+    if ui.is_pressed(:char('q'), help: "quit") { ui.quit() }
+    ui.key_help()
+  })
 }
 
 // The main screen.
@@ -59,6 +125,8 @@ fn take_orders(edit app: App) {
 
   if ui.is_pressed(:char('-')) { app.lengthen_stop(-1) }
 
+  if ui.is_pressed(:char('?')) { app.page = :help }
+  if ui.is_pressed(:char('l')) { app.page = :log }
   if ui.is_pressed(:char(' ')) { app.is_paused = not app.is_paused }
   for pace in Pace.all {
     if ui.is_pressed(:char(pace_key(pace))) { (app.pace, app.is_paused) = (pace, false) }

@@ -5,8 +5,11 @@ const down = "\x1b[B"
 
 type Player { app: App, session: ui.Session }
 
-fn Player.new(size: (Int, Int) = (80, 24)) -> Player {
-  Player { app: App.new(1), session: ui.Session.new(size) }
+// Starts on the bridge, past the opening help.
+fn Player.new() -> Player {
+  var player = Player { app: App.new(1), session: ui.Session.new((80, 24)) }
+  _ = player.press("\r")
+  player
 }
 
 // Returns the text on the screen after these keys.
@@ -83,4 +86,23 @@ test "the strip marks harm, stops and the end of the track" {
   for mark in ["█r█", "█!"] { expect row_of(screen, "If stay").contains(mark) }
   for mark in ["·", "◆", "x"] { expect row_of(screen, "On plan").contains(mark) }
   expect screen.contains("Plan: track ends, ")
+}
+
+test "time stands still for the help, the log and the question about leaving" {
+  (key, shown) = each(("?", "To begin:"), ("l", "Map 1."), ("q", "Leave the town?"))
+  var player = Player.new()
+  screen = player.press(". {key}")
+  expect screen.contains(shown) and not screen.contains("…")
+  _ = player.wait(5s)
+  expect player.app.town.hour == 1 and not player.session.has_quit()
+  _ = player.press("\r")
+  expect player.wait(400ms).contains("Day 1 02:00  >")
+}
+
+test "a lost game can be read about, and played again" {
+  var player = Player.new()
+  expect player.press("s" + ".".repeat(100)).contains("The town is lost")
+  expect player.press("l").contains("The hull has failed")
+  _ = player.press("\ra")
+  expect player.app.town.hour == 0 and player.app.town.vitals.hull == 10_000
 }

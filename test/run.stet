@@ -25,13 +25,20 @@ fn main() {
     input_permit: exec.any_input(),
   }
 
-  // To pass arguments, write "{program} ARG" in place of `program`.
   :started(child) = exec.start(program, options) else panic("it didn't start")
   terminal = Exec.stream(child, :input) else panic("it has no terminal")
   var screen = tui.Pane.new(80, 24, 0)
+  wait_for(terminal, edit screen, "Roll west")
+  terminal.add("\r".bytes)
   wait_for(terminal, edit screen, "Day 1 00:00")
   terminal.add(".".bytes)
   wait_for(terminal, edit screen, "Day 1 01:00")
+
+  // Left to itself, the town runs out of track in the sun.
+  terminal.add("3".bytes)
+  wait_for(terminal, edit screen, "Day 2")
+  terminal.add(".".repeat(300).bytes)
+  wait_for(terminal, edit screen, "The town is lost")
   terminal.add("q".bytes)
 
   // Read to the end, since it can't end while the terminal's buffer is full.
