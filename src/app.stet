@@ -47,6 +47,11 @@ pub fn App.is_in_danger(self) -> Bool {
   first_harm(@forecast.as_planned) is some((_, hours)) and hours < warning_hours
 }
 
+// A celebration lasts for a day.
+pub fn App.is_celebrating(self) -> Bool {
+  @log.last_where(each => each.tone is :celebration) is some(entry) and @town.hour < entry.hour + 24
+}
+
 pub fn App.pass_hour(edit self) {
   was_in_danger = @is_in_danger()
   events = @town.pass_hour()

@@ -1,3 +1,5 @@
+import ./playing { steer }
+
 test "an order changes the forecast at once" {
   var app = App.new(1)
   expect app.forecast.as_planned[0].km == 4
@@ -39,4 +41,20 @@ test "the game slows down once, when harm comes near" {
   app.pace = :fast
   app.pass_hour()
   expect app.pace is :fast
+}
+
+test "the log of a whole lap celebrates both double sunrises, and the finish" {
+  set_time_limit(120s)
+  var app = App.new(1), hours_of_fireworks = 0
+  for mine in 0..app.town.mines.size { app.town.schedule_stop(mine, 1000) }
+  while app.town.outcome() is none {
+    steer(edit app.town)
+    app.pass_hour()
+    if app.is_celebrating() { hours_of_fireworks += 1 }
+  }
+
+  [first, second, finish] =
+    app.log.filter(entry => entry.tone is :celebration) else panic("not three")
+  expect first.text.contains("DOUBLE SUNRISE") and second.text.contains("DOUBLE SUNRISE")
+  expect finish.text.contains("circled Mercury") and hours_of_fireworks == 2 * 24 + 1
 }

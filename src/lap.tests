@@ -1,32 +1,7 @@
-// Whole games, played by a simple pilot who knows only what the screen shows.
-import ./forecast { Forecast }
+// Whole games, played well and badly.
 import ./land { Land }
-import ./orbit
-import ./playing { Move, make_move }
+import ./playing { Move, make_move, steer }
 import ./town { Town }
-
-fn steer(edit town: Town) {
-  if town.vitals.power > 3000 and town.railway.km_ahead() < 900 and town.railway.can_pay() {
-    _ = town.send_crew() catch _ {}
-  }
-
-  sky = town.sky()
-  wants_sun = town.vitals.power + town.vitals.heat < 9000
-  town.speed = if wants_sun and sky.altitude < 0.3 {
-    1
-  } else if sky.altitude < -0.7 {
-    1
-  } else {
-    10
-  }
-
-  if sky.altitude < 0.0 and orbit.dawn_speed(town.hour) < 1.0 { town.speed = 0 }
-
-  if town.activity is :mining and Forecast.of(town).linger is :then_run(0..=2) {
-    town.schedule_stop(town.next_mine(), 0)
-    town.speed = 10
-  }
-}
 
 // These are worked out from the map and the README's prices, and not from the railway's accounts.
 fn check_rules(town: Town) {

@@ -1,4 +1,6 @@
-// Generated play, for the tests of several modules.
+// Ways to play, for the tests of several modules.
+import ./forecast { Forecast }
+import ./orbit
 import ./town { Speed, Town }
 
 pub type Move = set_speed(Speed) | send_crew | schedule(hours: u8) | wait(hours: u8)
@@ -9,5 +11,29 @@ pub fn make_move(edit town: Town, move: Move) {
     :send_crew => _ = town.send_crew() catch _ {}
     :schedule(hours) => town.schedule_stop(town.next_mine(), Size(hours))
     :wait(hours) => for _ in 0..hours % 48 { _ = town.pass_hour() }
+  }
+}
+
+// Gives one hour's orders, as a simple pilot who knows only what the screen shows.
+pub fn steer(edit town: Town) {
+  if town.vitals.power > 3000 and town.railway.km_ahead() < 900 and town.railway.can_pay() {
+    _ = town.send_crew() catch _ {}
+  }
+
+  sky = town.sky()
+  wants_sun = town.vitals.power + town.vitals.heat < 9000
+  town.speed = if wants_sun and sky.altitude < 0.3 {
+    1
+  } else if sky.altitude < -0.7 {
+    1
+  } else {
+    10
+  }
+
+  if sky.altitude < 0.0 and orbit.dawn_speed(town.hour) < 1.0 { town.speed = 0 }
+
+  if town.activity is :mining and Forecast.of(town).linger is :then_run(0..=2) {
+    town.schedule_stop(town.next_mine(), 0)
+    town.speed = 10
   }
 }

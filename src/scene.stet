@@ -8,10 +8,13 @@ import ./town { Town }
 import ./vitals
 import ./words { crew_names }
 
-pub fn show(town: Town) {
+pub fn show(town: Town, is_celebrating: Bool) {
   ui.row(height: :fill, gap: 1, () => {
     ui.canvas(width: :percent(27), (edit frame) => draw_window(edit frame, town.sky(), town.hour))
-    ui.canvas((edit frame) => draw_side_view(edit frame, town))
+    ui.canvas((edit frame) => {
+      draw_side_view(edit frame, town)
+      if is_celebrating { draw_fireworks(edit frame, town.hour) }
+    })
   })
 }
 
@@ -224,4 +227,23 @@ fn draw_town(edit frame: Frame, backdrops: [Backdrop], town: Town) {
 
   is_turned = town.activity is :rolling and town.hour % 2 == 1
   paint(edit frame, backdrops, rear, 0, if is_turned { "oOoOoOoO" } else { "OoOoOoOo" }, hull)
+}
+
+const firework_stages = [
+  ["", "   *", "   |"],
+  [`  \|/`, " --*--", `  /|\`],
+  [" * ' *", "*     *", " * . *"],
+]
+
+fn draw_fireworks(edit frame: Frame, hour: Size) {
+  for number, ink in [sun, ember, ore] {
+    style = Style { color: color(ink), background: color(space), bold: true }
+    for row, text in firework_stages[(hour + number) % firework_stages.size] {
+      for offset, char in text.char_list() {
+        if char != ' ' {
+          frame.put(town_column + 8 + 11 * number + offset, row, "{char}", style)
+        }
+      }
+    }
+  }
 }

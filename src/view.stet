@@ -94,7 +94,7 @@ fn ending_dialog(edit app: App, outcome: Outcome) {
 // The main screen.
 fn bridge(app: App, columns: Size, rows: Size) {
   dashboard.header(app)
-  scene.show(app.town)
+  scene.show(app.town, app.is_celebrating())
   dashboard.gauges(app.town)
   strip.show(app, columns)
   ui.row(() => {
