@@ -70,6 +70,12 @@ fn draw_window(edit frame: Frame, sky: Sky, hour: Size) {
     }
   }
 
+  // The first gleam is thinner than a pixel.
+  if sky.is_sun_up() and (height + sky.radius) * pixels_per_degree < 0.6 {
+    gleam = Style { color: color(sun), background: blend(space, corona, 0.7) }
+    frame.put(frame.columns / 2 - 1, sky_rows - 1, "▁".repeat(2 + frame.columns % 2), gleam)
+  }
+
   ground = Style {
     color: blend(dark_rock, lit_rock, 0.15 + sky.visible()),
     background: color(dark_rock),
@@ -204,11 +210,14 @@ fn draw_section(
 }
 
 fn draw_mines(edit frame: Frame, backdrops: [Backdrop], first_section: Int, town: Town) {
-  for mine in town.mines {
+  for number, mine in town.mines {
     column = mine.lode.km / section_km - first_section
     ink = color(if mine.lode.is_lookout { sun } else { ore })
     glyph = if mine.lode.is_lookout { "★" } else if mine.tonnes_left > 0 { "◆" } else { "◇" }
-    paint(edit frame, backdrops, column, -2, "{glyph} {mine.lode.name}", ink)
+    label = "{glyph} {mine.lode.name}"
+    label_end_km = mine.lode.km + (label.char_count() + 1) * section_km
+    is_crowded = town.mines.get(number + 1) is some(next) and next.lode.km < label_end_km
+    paint(edit frame, backdrops, column, -2, if is_crowded { glyph } else { label }, ink)
     if mine.stop_hours > 0 { paint(edit frame, backdrops, column, -1, "┃", ink) }
   }
 }

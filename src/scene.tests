@@ -20,3 +20,10 @@ test "the side view shows just the finished track" {
   // The town's front stands on the first of the 30 sections.
   expect frame.text().lines()[4].trim() == "OoOoOoOo" + "═".repeat(29)
 }
+
+test "something of the sun shows just when it's up" {
+  var frame = Frame.new((each(21, 32), each(7, 15)))
+  sky = Sky { altitude: F64(each(-100..100)) / 100.0, skyline: 0.0, radius: 0.865, strength: 1.0 }
+  draw_window(edit frame, sky, 0)
+  expect frame.text().chars.any(char => char is '▁' | '▄' | '█') == sky.is_sun_up()
+}
