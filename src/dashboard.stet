@@ -92,6 +92,7 @@ fn crew_status(crew: Crew, town: Town) -> Run {
   safe = "safe {crew.safe_hours(town.railway, town.land.value, town.hour)}h"
   away = "{max(crew.km - town.km(), 0)} km".pad_start(8)
   match crew.duty {
+    :home if town.railway.next_section() is none => run("home, all done", muted)
     :home => run("home, c sends", notice)
     :outbound => run("outbound {away}  {safe}")
     :working => run("laying   {away}  {safe}")

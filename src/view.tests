@@ -102,6 +102,7 @@ test "time stands still for the help, the log and the question about leaving" {
 test "a lost game can be read about, and played again" {
   var player = Player.new()
   expect player.press("s" + ".".repeat(100)).contains("The town is lost")
+  expect not player.press("").contains("Linger")
   expect player.press("l").contains("The hull has failed")
   _ = player.press("\ra")
   expect player.app.town.hour == 0 and player.app.town.vitals.hull == 10_000
