@@ -14,3 +14,21 @@
    long as it says.
 5. The sun moves as Mercury's spin and orbit make it move, backing up only around perihelion.
 6. Every double sunrise is celebrated in the log, once, and nothing else is taken for one.
+
+## Other rules
+- The sun is up when its top edge clears the skyline. Power and heat follow how much of the disc
+  shows and how near Mercury is to the sun, and a high sun heats more.
+- An hour of overheating costs 2% of the hull, and an hour of blackout 1%. The hull is never mended.
+- Speed costs more power for each km. On a low battery the town slows, and life support comes first.
+- The town digs whenever it's stopped on a lode, by the schedule or at speed 0. A stop is no longer
+  than the ore needs, its hours pass even with no power, and then the town resumes its set speed.
+- A crew has air for 150 hours, and uses it three times as fast when it works in the sun. It waits at
+  the railhead if there's no ore, and goes out again only when it's sent.
+- A crew's safe time is for the present railhead and town, so it shifts as they move.
+- A section is paid for when it's finished, and isn't worked on unless the hold has its price.
+- The forecast looks 16 days ahead. It counts the crews that are out, and none that might be sent.
+- Each ordinary lode holds more ore than the track to the next one costs.
+- The game starts paused. It drops to the slowest pace when planned harm comes within 36 hours as
+  time passes, and at a double sunrise. It waits behind the help, the log and a terminal that's too
+  small.
+- Nothing is saved, so quitting a game that's under way asks first.
