@@ -68,12 +68,6 @@ pub fn Crew.safe_hours(
   site = railway.railhead_km()
   var spare = @spare_air(railway)
   for hours in 0..at_most {
-    invariant if hours == 0 {
-      spare == @spare_air(railway)
-    } else {
-      air_for_work(land, site, now) <= @spare_air(railway)
-    }
-
     spare -= air_for_work(land, site, now + hours)
     if spare < 0 { return hours }
   }

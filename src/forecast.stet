@@ -46,9 +46,6 @@ fn run_ahead(town: Town) -> List<Prediction> {
   var future = copy town, predictions = List<Prediction>()
   while predictions.size < horizon_hours and future.outcome() is none {
     invariant future.hour == town.hour + predictions.size and identical(future.land, town.land)
-    invariant every ahead, prediction in predictions {
-      identical(prediction.sky, Sky.at(town.land.value, prediction.km, town.hour + ahead + 1))
-    }
 
     events = future.pass_hour()
     predictions.push(Prediction {

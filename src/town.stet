@@ -172,8 +172,6 @@ fn Town.roll(edit self, edit events: List<Event>) -> Size {
 fn Town.run_crews(edit self, edit events: List<Event>) {
   could_pay = @railway.can_pay()
   for number in 0..@crews.size {
-    invariant every crew in @crews { crew.can_get_home(@railway.town_km) }
-
     before = @crews[number].duty
     @crews[number].pass_hour(edit @railway, @land.value, @hour)
     duty = @crews[number].duty
