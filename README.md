@@ -37,12 +37,13 @@ orders. Here the town could wait 31 hours, until the `r`, and its plan ends in a
   which is never in debt.
 - A crew with no predicted safe time left heads home, and doesn't turn back. Every crew that's out
   has the air to reach the town, and none ever runs out.
-- Each sun in the forecast is the one that the game's spin and orbit give for that hour and place.
+- Each sky in the forecast is the one that the game itself works out for that hour and place.
   The forecast is always for the town as it is now, with the latest orders.
 
 ## What's only tested
 - The orbit agrees with a step-by-step model of gravity, and the sun backs up only near perihelion.
-- Shadows, power, heat, the prices themselves, and that crews and drills get their work done.
+- How the sky follows from the orbit and the rims, and what it does to power and heat.
+- The prices themselves, that crews finish their work, and that what's dug reaches the hold.
 - The forecast's places and gauges come true, the time to linger is safe, and a crew's safe time is
   right to the hour.
 - Each double sunrise is celebrated once, and nothing else is taken for one.
