@@ -31,4 +31,5 @@
 - The game starts paused. It drops to the slowest pace when planned harm comes within 36 hours as
   time passes, and at a double sunrise. It waits behind the help, the log and a terminal that's too
   small.
-- Nothing is saved, so quitting a game that's under way asks first.
+- Nothing is saved, so from a game's first hour until its end, `q` asks before it quits, on a screen
+  of any size. Ctrl-C doesn't ask.

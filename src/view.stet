@@ -10,33 +10,16 @@ const min_columns = 80
 const min_rows = 24
 
 const help: Str = embed "help.txt"
+const leaving_question = "Leave the town?"
 const key_line = "←→ speed  c crew  ↑↓ lode  m stop  +- hours  Space pause  123 pace  ? help"
 
 // This runs again after every key or timer, so it changes the state only inside a handler.
 pub fn show(edit app: App) {
   ui.with_size((columns, rows) => {
     if columns < min_columns or rows < min_rows {
-      ui.text("The town is waiting for a terminal of at least {min_columns} by {min_rows}.")
-      if ui.is_pressed(:char('q')) { ui.quit() }
-      return
-    }
-
-    // Time passes only on the bridge.
-    match app.page {
-      :help => help_page(edit app)
-      :log => log_page(edit app)
-      :leaving => {
-        bridge(app, columns, rows)
-        leaving_dialog(edit app)
-      }
-      :bridge => {
-        bridge(app, columns, rows)
-        if app.town.outcome() is some(outcome) {
-          ending_dialog(edit app, outcome)
-        } else {
-          take_orders(edit app)
-        }
-      }
+      too_small_notice(edit app)
+    } else {
+      current_page(edit app, columns, rows)
     }
 
     if ui.is_pressed(:char('q')) {
@@ -44,6 +27,36 @@ pub fn show(edit app: App) {
       if is_under_way { app.page = :leaving } else { ui.quit() }
     }
   })
+}
+
+// A dialog's border would take what little room there is.
+fn too_small_notice(edit app: App) {
+  if app.page is :leaving {
+    ui.text(leaving_question)
+    leaving_choices(edit app)
+  } else {
+    ui.text("The town is waiting for a terminal of at least {min_columns} by {min_rows}.")
+  }
+}
+
+// Time passes only on the bridge.
+fn current_page(edit app: App, columns: Size, rows: Size) {
+  match app.page {
+    :help => help_page(edit app)
+    :log => log_page(edit app)
+    :leaving => {
+      bridge(app, columns, rows)
+      ui.dialog("leaving", leaving_question, () => leaving_choices(edit app))
+    }
+    :bridge => {
+      bridge(app, columns, rows)
+      if app.town.outcome() is some(outcome) {
+        ending_dialog(edit app, outcome)
+      } else {
+        take_orders(edit app)
+      }
+    }
+  }
 }
 
 fn is_dismissed() -> Bool {
@@ -65,13 +78,11 @@ fn log_page(edit app: App) {
   if is_dismissed() or ui.is_pressed(:char('l')) { app.page = :bridge }
 }
 
-fn leaving_dialog(edit app: App) {
-  ui.dialog("leaving", "Leave the town?", () => {
-    ui.text("The game isn't saved.")
-    if ui.is_pressed(:char('q'), help: "quit") { ui.quit() }
-    if ui.is_pressed(:escape, help: "stay") or is_dismissed() { app.page = :bridge }
-    ui.key_help()
-  })
+fn leaving_choices(edit app: App) {
+  ui.text("The game isn't saved.")
+  if ui.is_pressed(:char('q'), help: "quit") { ui.quit() }
+  if ui.is_pressed(:escape, help: "stay") or is_dismissed() { app.page = :bridge }
+  ui.key_help()
 }
 
 fn ending_dialog(edit app: App, outcome: Outcome) {

@@ -107,3 +107,35 @@ test "a lost game can be read about, and played again" {
   _ = player.press("\ra")
   expect player.app.town.hour == 0 and player.app.town.vitals.hull == 10_000
 }
+
+test "one q never ends a game that's under way, on any page or size of screen" {
+  var player = Player.new()
+  _ = player.press("." + each("", "?", "l"))
+  player.session.resize(each((80, 24), (79, 24), (80, 23), (20, 5)))
+  _ = player.press("")
+  expect player.press("q").contains("Leave the town?") and not player.session.has_quit()
+
+  // Once the player has chosen to stay, it has to ask again.
+  expect not player.press(each("\r", "\x1b", " ")).contains("Leave the town?")
+  expect player.press("q").contains("Leave the town?") and not player.session.has_quit()
+  _ = player.press("q")
+  expect player.session.has_quit()
+}
+
+test "the question about leaving stays up as the terminal shrinks and grows" {
+  var player = Player.new()
+  _ = player.press(".q")
+  for size in [(40, 10), (80, 24)] {
+    player.session.resize(size)
+    expect player.press("").contains("Leave the town?") and not player.session.has_quit()
+  }
+}
+
+test "q quits at once before the first hour, and after the last" {
+  var player = Player.new()
+  _ = player.press("s" + ".".repeat(each(0, 100)))
+  player.session.resize(each((80, 24), (40, 10)))
+  _ = player.press("")
+  _ = player.press("q")
+  expect player.session.has_quit()
+}
