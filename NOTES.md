@@ -5,6 +5,9 @@
 - The brief doesn't say what a double sunrise is for a town that moves. Here the sun has to set on
   the town while it stands still, and come back once the sun is going forward again. Driving in and
   out of a shadow doesn't count.
+- The brief doesn't say what ends the time to linger. Here it's the last chance of a run that gains
+  a whole day of night (rule 7). A run that gains less is called "no clean escape", even if it
+  would put off the harm.
 
 ## Rules that must always hold
 1. The town is never on unfinished track.
@@ -14,6 +17,9 @@
    long as it says.
 5. The sun moves as Mercury's spin and orbit make it move, backing up only around perihelion.
 6. Every double sunrise is celebrated in the log, once, and nothing else is taken for one.
+7. If I stand for as long as "Linger N, then run" says and then press `r`, the town gets back into
+   the night and stays there for 24 hours, or finishes its lap, unharmed and with no more orders.
+   A rim's shadow isn't night. N is the last hour at which that works.
 
 ## Other rules
 - The sun is up when its top edge clears the skyline. Power and heat follow how much of the disc

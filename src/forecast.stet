@@ -6,6 +6,10 @@ import ./vitals { Harm, Vitals, heat_change }
 // This is long enough to take in the whole of a double sunrise.
 pub const horizon_hours = 16 * 24
 
+// A run has to keep the town in the night for this long, which sheds two thirds of a full heat
+// gauge, and gives a crew time to reach the railhead.
+const respite_hours = 24
+
 // The town at the end of a coming hour.
 pub data Prediction {
   hour: Size,
@@ -21,8 +25,8 @@ pub data Prediction {
 pub type Linger =
   | past_horizon
   | until_blackout(hours: Size)
-  | then_run(hours: Size)  // After that, top speed with no stops still gets it back to twilight.
-  | until_overheating(hours: Size)  // It can't get back to twilight unharmed by running.
+  | then_run(hours: Size)  // After that, top speed with no stops still gets it a day of night.
+  | until_overheating(hours: Size)  // No run gets it a day of night unharmed.
 
 pub data Forecast { if_staying: List<Prediction>, as_planned: List<Prediction>, linger: Linger }
 
@@ -78,19 +82,34 @@ fn linger(take standing: Town) -> Linger {
   :past_horizon
 }
 
+// Whether a run takes the town back into the night, or to the finish, with no more orders.
 // A crater's shadow doesn't count as an escape, since the sun goes on climbing behind the rim.
-// Nor does being stuck in the last of the night.
-fn can_escape(take town: Town) -> Bool {
-  town.run_for_it()
+// Nor does being stuck where the night hasn't ended, or where the sun backs down by itself.
+fn can_escape(town: Town) -> Bool {
+  if town.sky().is_night() { return false }
+
+  var running = copy town
+  running.run_for_it()
   for _ in 0..horizon_hours {
-    _ = town.pass_hour()
-    if town.harm is not none { return false }
-    if town.outcome() is some(:circled) { return true }
-    sky = town.sky()
-    if town.activity is :rolling and sky.altitude <= 0.0 and heat_change(sky) < 0 { return true }
+    _ = running.pass_hour()
+    if running.harm is not none { return false }
+    if is_out_of_danger(running) { return running.km() > town.km() and gets_respite(running) }
   }
 
   false
+}
+
+fn is_out_of_danger(town: Town) -> Bool {
+  town.harm is none and (town.outcome() is some(:circled) or town.sky().is_night())
+}
+
+fn gets_respite(take town: Town) -> Bool {
+  for _ in 0..respite_hours {
+    _ = town.pass_hour()
+    if not is_out_of_danger(town) { return false }
+  }
+
+  true
 }
 
 // The first harm in these predictions, and how many unharmed hours come before it.

@@ -1,5 +1,5 @@
-import ./land { Land }
-import ./playing { Move, make_move }
+import ./land { Land, Rim }
+import ./playing { Move, make_move, steer }
 
 fn played(seed: u32, moves: [Move]) -> Town {
   var town = Town.new(Land.from_seed(seed))
@@ -29,20 +29,74 @@ test "both forecasts come true" (seed: u32, moves: List<Move>, stays: Bool) {
   expect predictions.size == 16 * 24 or town.outcome() is not none
 }
 
-test "the town can linger for as long as it's told" (seed: u32, moves: List<Move>) {
-  var town = played(seed, moves)
-  match Forecast.of(town).linger {
-    :past_horizon => expect drive(edit town, 0, 16 * 24)
-    :until_blackout(hours) | :until_overheating(hours) => {
-      expect drive(edit town, 0, hours)
-      expect not drive(edit town, 0, 1)
-    }
-    :then_run(hours) => {
-      expect drive(edit town, 0, hours)
-      for mine in 0..town.mines.size { town.schedule_stop(mine, 0) }
-      while town.sky().altitude > 0.0 { expect drive(edit town, 10, 1) }
-    }
+// Not a gleam would show even with no rims about.
+fn is_in_night(town: Town) -> Bool { Sky { ..town.sky(), skyline: 0.0 }.light() == 0.0 }
+
+// Presses r and gives no more orders. Returns whether that does what NOTES.md says of "then run".
+fn gets_away(take town: Town) -> Bool {
+  if is_in_night(town) or town.outcome() is not none { return false }
+  start = town.km()
+  for mine in 0..town.mines.size { town.schedule_stop(mine, 0) }
+  var hours_of_night = 0
+  while hours_of_night <= 24 {
+    if not drive(edit town, 10, 1) { return false }
+    if town.outcome() is some(:circled) { return true }
+    if is_in_night(town) { hours_of_night += 1 } else if hours_of_night > 0 { return false }
+    if hours_of_night > 0 and town.km() == start { return false }
   }
+
+  true
+}
+
+// The time to linger, found by standing until the hull suffers and trying a run at every hour.
+fn linger_by_trial(take town: Town) -> Linger {
+  var last_chance: Size? = none
+  for hours in 0..16 * 24 {
+    if gets_away(town) { last_chance = hours }
+    if drive(edit town, 0, 1) { continue }
+    if town.vitals.heat < 10_000 { return :until_blackout(hours) }
+    return if last_chance is some(wait) { :then_run(wait) } else { :until_overheating(hours) }
+  }
+
+  :past_horizon
+}
+
+test "the town can linger for just as long as it's told" (seed: u32, moves: List<Move>) {
+  town = played(seed, moves)
+  expect Forecast.of(town).linger == linger_by_trial(town)
+}
+
+test "the time to linger is right all the way around the planet" {
+  var town = Town.new(Land.from_seed(u32(each(1, 7))))
+  for mine in 0..town.mines.size { town.schedule_stop(mine, 1000) }
+  while town.outcome() is none {
+    steer(edit town)
+    if town.hour % 23 == 0 { expect Forecast.of(town).linger == linger_by_trial(town) }
+    _ = town.pass_hour()
+  }
+}
+
+test "a town isn't told to run when its track ends short of the night" {
+  var town = Town.new(Land.from_seed(7))
+  for _ in 0..73 {
+    expect Forecast.of(town).linger == linger_by_trial(town)
+    _ = town.pass_hour()
+  }
+
+  expect town.railway.km_ahead() == 8 and Forecast.of(town).linger is :until_overheating(_)
+}
+
+test "a town in the night isn't told to run for the last few km of its track" {
+  var town = Town.new(Land.flat())
+  expect drive(edit town, 10, each(26..=30)) and is_in_night(town)
+  expect Forecast.of(town).linger is :until_overheating(_)
+}
+
+test "a rim's shadow at the end of the track is no escape" {
+  var town = Town.new(Land { ..Land.flat(), rims: [Rim { km: 285, meters: 2000 }] })
+  _ = drive(edit town, 4, 70)
+  expect Forecast.of(town).linger is :until_overheating(_)
+  expect drive(edit town, 10, 40) and town.sky().is_in_shadow()
 }
 
 test "an hour past the last chance to run is too late" {

@@ -31,8 +31,11 @@ fn skyline(rims: [Rim], km: Int) -> F64 {
 // As on Earth, the sun is up as soon as its top edge shows.
 pub fn Sky.is_sun_up(self) -> Bool { @altitude + @radius > @skyline }
 
+// Whether the sun would be down even with no rims.
+pub fn Sky.is_night(self) -> Bool { @altitude + @radius <= 0.0 }
+
 // Whether the sun would be up, but for a rim.
-pub fn Sky.is_in_shadow(self) -> Bool { @altitude + @radius > 0.0 and not @is_sun_up() }
+pub fn Sky.is_in_shadow(self) -> Bool { not @is_night() and not @is_sun_up() }
 
 // The part of the disc that's above the skyline, from 0 to 1.
 pub fn Sky.visible(self) -> F64 {
