@@ -1,4 +1,4 @@
-import ./playing { steer }
+import ./playing { app_at_lookout, app_with_every_stop, play_hour }
 
 test "an order changes the forecast at once" {
   var app = App.new(1)
@@ -43,13 +43,28 @@ test "the game slows down once, when harm comes near" {
   expect app.pace is :fast
 }
 
+test "a scheduled stop at a lookout earns its double sunrise, and the game slows down for it" {
+  var app = app_at_lookout(1), sunsets = 0
+  expect app.town.speed > 0
+  app.pace = :fast
+  while sunsets == 0 or not app.town.sky().is_sun_up() {
+    expect app.pace is :fast and not app.is_celebrating()
+    was_up = app.town.sky().is_sun_up()
+    app.pass_hour()
+    expect app.town.activity is :mining
+    if was_up and not app.town.sky().is_sun_up() { sunsets += 1 }
+  }
+
+  expect app.pace is :slow and app.is_celebrating() and app.town.double_sunrises == 1
+  [entry] = app.log.filter(each => each.tone is :celebration) else panic("not just one")
+  expect entry.hour == app.town.hour and entry.text.contains("DOUBLE SUNRISE")
+}
+
 test "the log of a whole lap celebrates both double sunrises, and the finish" {
   set_time_limit(120s)
-  var app = App.new(1), hours_of_fireworks = 0
-  for mine in 0..app.town.mines.size { app.town.schedule_stop(mine, 1000) }
+  var app = app_with_every_stop(1), hours_of_fireworks = 0
   while app.town.outcome() is none {
-    steer(edit app.town)
-    app.pass_hour()
+    play_hour(edit app)
     if app.is_celebrating() { hours_of_fireworks += 1 }
   }
 

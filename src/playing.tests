@@ -1,4 +1,5 @@
 // Ways to play, for the tests of several modules.
+import ./app { App }
 import ./forecast { Forecast }
 import ./orbit
 import ./town { Speed, Town }
@@ -36,4 +37,34 @@ pub fn steer(edit town: Town) {
     town.schedule_stop(town.next_mine(), 0)
     town.speed = 10
   }
+}
+
+// A new game with a stop at every lode, as that pilot likes it.
+pub fn app_with_every_stop(seed: u32) -> App {
+  var app = App.new(seed)
+  for _ in 0..app.town.mines.size {
+    app.toggle_stop()
+    app.select(1)
+  }
+
+  app.select(-app.selected)
+  app
+}
+
+// Gives the same pilot's orders as a player would, and passes an hour.
+pub fn play_hour(edit app: App) {
+  var wanted = copy app.town
+  steer(edit wanted)
+  if wanted.crews != app.town.crews { app.send_crew() }
+  if wanted.speed != app.town.speed { app.change_speed(wanted.speed - app.town.speed) }
+  if wanted.mines != app.town.mines { app.toggle_stop() }
+  app.pass_hour()
+}
+
+// A game in which the town has just begun its stop at the first lookout, with its speed still set.
+pub fn app_at_lookout(seed: u32) -> App {
+  var app = app_with_every_stop(seed)
+  lookout = app.town.land.lodes.first_where(lode => lode.is_lookout) else panic("there are two")
+  while app.town.km() < lookout.km { play_hour(edit app) }
+  app
 }

@@ -136,3 +136,23 @@ test "wherever the town stands, it celebrates just if the sun rose there twice" 
 
   expect 40 <= doubles <= 100
 }
+
+fn first_lookout_km() -> Size {
+  Land.from_seed(0).lodes.filter(lode => lode.is_lookout)[0].km
+}
+
+test "a town that's held at the railhead sees a double sunrise, whatever speed is set" {
+  var town = parked(Land.flat(), first_lookout_km().round_up(10), orbit.first_perihelion - 200)
+  town.speed = top_speed
+  _ = town.pass_hours(380)
+  expect town.activity is :out_of_track and town.double_sunrises == 1
+}
+
+test "a town that creeps through the hour of the backward sunset sees no double sunrise" {
+  var town = parked(Land.flat(), first_lookout_km(), orbit.first_perihelion), ahead = copy town
+  while not ahead.pass_hour().has(:saw(:backward_sunset)) { _ = town.pass_hour() }
+  town.speed = 1
+  expect town.pass_hour() == [:saw(:sunset)]
+  town.speed = 0
+  expect town.pass_hours(170) == [:sun_resumed, :saw(:sunrise)] and town.double_sunrises == 0
+}
