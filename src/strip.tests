@@ -1,0 +1,226 @@
+// These tests read the strip as a player would, and compare it with what then happens to the town.
+import ./playing { app_at_lookout, app_with_every_stop, play_hour }
+import ./town { Town }
+
+// The rows have no titles, so each character is a cell.
+data Strip {
+  width: Int,
+  linger: Text,
+  plan: Text,
+  if_stay: Text,
+  on_plan: Text,
+  power: Text,
+  heat: Text,
+  axis: Text,
+}
+
+fn Strip.of(app: App, columns: Size = 80) -> Strip {
+  var session = ui.Session.new((columns, 6))
+  screen = session.render((edit provider) => with ui.View = edit provider { show(app, columns) })
+  text = screen.text()
+  [advice, if_stay, on_plan, power, heat, axis] = text.lines() else panic("not six rows: {text}")
+  (linger, some(plan)) = advice.cut_text("Plan: ") else panic("there's no plan in {advice}")
+  Strip {
+    width: columns - 8,
+    linger: linger.trim(),
+    plan,
+    if_stay: cells_after("If stay ", if_stay),
+    on_plan: cells_after("On plan ", on_plan),
+    power: cells_after("  power ", power),
+    heat: cells_after("   heat ", heat),
+    axis: cells_after("        ", axis),
+  }
+}
+
+fn cells_after(title: Str, row: Str) -> Text {
+  (row.strip_prefix(title) else panic("{row} isn't the {title} row")).trim_end()
+}
+
+// Goes by the labels on the axis, which all have to agree.
+fn Strip.hours_per_cell(self) -> Int {
+  var cell = 0, scales = Set<Int>()
+  for mark in @axis.split_text("└") {
+    if mark.is_empty() { continue }
+    if cell == 0 {
+      expect mark.starts_with("now")
+    } else {
+      days = mark.cut('d').0.to_int() else panic("{mark} isn't a number of days")
+      expect days * 24 % cell == 0
+      scales.add(days * 24 / cell)
+    }
+
+    cell += 1 + mark.char_count()
+  }
+
+  [scale] = scales.keys() else panic("{@axis} doesn't have one scale")
+  scale
+}
+
+// An hour that was really played, and the town at its end.
+data Hour { town: Town, is_harmful: Bool, is_double_sunrise: Bool }
+
+fn play_out(take town: Town) -> List<Hour> {
+  var hours = List<Hour>()
+  while hours.size < 16 * 24 and town.outcome() is none {
+    (hull, double_sunrises) = (town.vitals.hull, town.double_sunrises)
+    _ = town.pass_hour()
+    hours.push(Hour {
+      town,
+      is_harmful: town.vitals.hull < hull,
+      is_double_sunrise: town.double_sunrises > double_sunrises,
+    })
+  }
+
+  hours
+}
+
+// The help's legend, with what matters most to the player first.
+fn mark_for(hours: [Hour]) -> Str {
+  if hours.any(hour => hour.is_double_sunrise) { return "★" }
+  if hours.any(hour => hour.is_harmful) { return "!" }
+  if hours.any(hour => hour.town.activity is :out_of_track) { return "x" }
+
+  thirds_of_sun = 3.0 * hours.sum(hour => hour.town.sky().visible()) / F64(hours.size)
+  if 0.0 < thirds_of_sun < 1.0 { return "░" }
+  if 1.0 <= thirds_of_sun < 2.0 { return "▒" }
+  if 2.0 <= thirds_of_sun < 3.0 { return "▓" }
+  if hours.any(hour => hour.town.activity is :mining) { return "◆" }
+  if thirds_of_sun > 0.0 { return "█" }
+  if hours.all(hour => hour.town.sky().is_night()) { "·" } else { "^" }
+}
+
+fn bar_for(level: Int) -> Text {
+  "{"▁▂▃▄▅▆▇".char_list()[(F64(6 * level) / 10_000.0).round().to_int_clamped(0, 6)]}"
+}
+
+fn is_overheating(hour: Hour) -> Bool { hour.is_harmful and hour.town.vitals.heat == 10_000 }
+
+fn is_blackout(hour: Hour) -> Bool { hour.is_harmful and hour.town.vitals.power == 0 }
+
+fn Strip.row_for(self, hours: [Hour], cell: fn([Hour]) -> Text) -> Text {
+  scale = @hours_per_cell()
+  hours.first_items(@width * scale).chunks(scale).map(part => cell(part)).join("")
+}
+
+fn Strip.check_plan(self, town: Town) {
+  hours = play_out(town)
+  expect @on_plan == @row_for(hours, part => mark_for(part))
+  expect @power == @row_for(hours, part => {
+    if part.any(is_blackout) { "!" } else { bar_for(part[0].town.vitals.power) }
+  })
+
+  expect @heat == @row_for(hours, part => {
+    if part.any(is_overheating) { "!" } else { bar_for(part[0].town.vitals.heat) }
+  })
+
+  expect @plan == plan_for(hours)
+}
+
+fn plan_for(hours: [Hour]) -> Text {
+  harm = hours.find_where(hour => hour.is_harmful)
+  if hours.find_where(hour => hour.is_double_sunrise) is some(sunrise)
+      and not hours.first_items(max(sunrise + 1, 36)).any(hour => hour.is_harmful) {
+    return "★ double sunrise in {span(sunrise + 1)}"
+  }
+
+  safe = harm else return "all clear"
+  kind = if is_overheating(hours[safe]) { "overheating" } else { "blackout" }
+  is_stuck = safe > 0 and hours[safe - 1].town.activity is :out_of_track
+  "{if is_stuck { "track ends, " } else { "" }}{kind} in {span(safe)}"
+}
+
+// The hour of the last chance to run is taken from `linger`, which forecast.tests plays out.
+fn Strip.check_stay(self, take town: Town, linger: Linger) {
+  town.speed = 0
+  hours = play_out(town)
+  expect @if_stay == @row_for(hours, part => {
+    begins = part[0].town.hour - 1 - town.hour
+    is_last_chance = linger is :then_run(wait) and begins <= wait < begins + part.size
+    if is_last_chance { "r" } else { mark_for(part) }
+  })
+
+  expect @linger == linger_for(hours, linger)
+}
+
+fn linger_for(hours: [Hour], linger: Linger) -> Text {
+  safe = hours.find_where(hour => hour.is_harmful) else return "Linger 16 days or more"
+  if is_blackout(hours[safe]) { return "Linger {span(safe)}, then blackout" }
+  :then_run(wait) = linger else return "Overheats in {span(safe)}, no clean escape"
+  if wait == 0 { "Run for the dark now! Press r" } else { "Linger {span(wait)}, then run" }
+}
+
+fn check_strip(app: App, columns: Size = 80) -> Strip {
+  strip = Strip.of(app, columns)
+  strip.check_plan(app.town)
+  strip.check_stay(app.town, app.forecast.linger)
+  strip
+}
+
+test "the strip comes true all through a lap, at both of its scales" {
+  set_time_limit(120s)
+  var app = app_with_every_stop(1), scales = Set<Int>(), marks = Set<Char>()
+  while app.town.outcome() is none {
+    if app.town.hour % 17 == 0 {
+      strip = check_strip(app, 80 + app.town.hour % 150)
+      scales.add(strip.hours_per_cell())
+      marks.extend((strip.if_stay + strip.on_plan).char_list())
+    }
+
+    play_hour(edit app)
+  }
+
+  expect scales == Set.of([2, 6]) and marks == Set.of("█▓▒░·^★◆xr!".char_list())
+}
+
+test "the strip comes true in every hour of a game that's being lost" {
+  var app = App.new(7)
+  app.change_speed(each(-4, 0, 6))
+  for _ in 0..each(0, 3) { app.send_crew() }
+  while app.town.outcome() is none {
+    _ = check_strip(app)
+    app.pass_hour()
+  }
+}
+
+fn pass_hours(edit app: App, hours: Int) {
+  for _ in 0..hours { app.pass_hour() }
+}
+
+fn hours_until_harm(take app: App) -> Int {
+  start = app.town.hour
+  while app.town.vitals.hull == 10_000 { app.pass_hour() }
+  app.town.hour - 1 - start
+}
+
+test "deep in the night, the strip counts the hours to each blackout" {
+  var app = App.new(7)
+  for _ in 0..3 { app.send_crew() }
+  app.run_for_it()
+  pass_hours(edit app, 30)
+  strip = Strip.of(app)
+  expect strip.plan == "blackout in 8h" and hours_until_harm(app) == 8
+  app.change_speed(-10)
+  expect strip.linger == "Linger 31h, then blackout" and hours_until_harm(app) == 31
+}
+
+test "with 8 km of track left, the strip offers no escape" {
+  var app = App.new(7)
+  pass_hours(edit app, 73)
+  app.run_for_it()
+  strip = Strip.of(app)
+  expect strip.linger == "Overheats in 12h, no clean escape"
+  expect strip.plan == "track ends, overheating in 14h" and hours_until_harm(app) == 14
+}
+
+test "the strip counts down to the second sunrise, and not to the sunset before it" {
+  var app = app_at_lookout(1)
+  is_up = play_out(app.town).map(hour => hour.town.sky().is_sun_up())
+  [lit, dark, _] = is_up.chunks_by(up => up).map(part => part.size) else panic("no night")
+  second = lit + dark
+  expect Strip.of(app).on_plan.count("★") == 1
+  expect check_strip(app).plan == "★ double sunrise in {span(second + 1)}"
+  pass_hours(edit app, second)
+  expect check_strip(app).plan == "★ double sunrise in 1h"
+  app.pass_hour()
+  expect app.is_celebrating() and not check_strip(app).plan.contains("★")
+}
