@@ -23,16 +23,17 @@ pub type Crew {
   pub readonly km: Size = 0,
   pub readonly air: Int = full_air,
 }
-  // No crew ever runs out of air.
-  claim 0 < @air <= full_air
+  // No crew ever runs out of air, or even touches its reserve.
+  claim 0 < reserve_air <= @air <= full_air
 
 pub fn Crew.new() -> Crew { Crew {} }
 
-// The town only ever moves toward its crews, so the drive can't take longer than this.
-fn hours_to_town(km: Size, town_km: Size) -> Int { max(km - town_km, 0).ceil_div(rover_speed) }
+// The town only ever moves toward its crews, so the drive can't take longer than this. Coming
+// in takes an hour even from right beside it.
+fn hours_to_town(km: Size, town_km: Size) -> Int { max(km - town_km, 1).ceil_div(rover_speed) }
 
 pub spec fn Crew.can_get_home(self, town_km: Int) -> Bool {
-  @duty is :home or (@air >= reserve_air and (@air - reserve_air) * rover_speed >= @km - town_km)
+  @duty is :home or (@air > reserve_air and (@air - reserve_air) * rover_speed >= @km - town_km)
 }
 
 pub fn Crew.setting_out(town_km: Size) -> Crew {
@@ -75,6 +76,13 @@ pub fn Crew.safe_hours(
   at_most
 }
 
+// Turns the crew for home if it's on a shift with no safe time left. Returns whether it turned.
+pub fn Crew.heed_safe_time(edit self, railway: Railway, land: Land, now: Size) -> Bool {
+  if @duty is :home | :returning or @safe_hours(railway, land, now, at_most: 1) > 0 { return false }
+  @duty = :returning
+  true
+}
+
 pub fn Crew.pass_hour(edit self, edit railway: Railway, land: Land, now: Size) {
   proved require @can_get_home(railway.town_km)
   claim @can_get_home(railway.town_km)
@@ -86,7 +94,9 @@ pub fn Crew.pass_hour(edit self, edit railway: Railway, land: Land, now: Size) {
   }
 
   if @duty is :home { return }
-  if @duty is :returning or @safe_hours(railway, land, now, at_most: 1) == 0 {
+
+  // Another crew may have moved the railhead since the hour began.
+  if @duty is :returning or @heed_safe_time(railway, land, now) {
     @drive_home(railway.town_km)
     return
   }

@@ -1,6 +1,8 @@
-// Sends a crew out from a town that stays at the start. Returns it, and its hours of work.
+import ./land { Rim }
+
+// Sends a crew out from a town that stays where it is. Returns it, and its hours of work.
 fn round_trip(edit railway: Railway, land: Land, start: Size) -> (Crew, Int) {
-  var crew = Crew.setting_out(0), now = start, worked = 0
+  var crew = Crew.setting_out(railway.town_km), now = start, worked = 0
   while crew.duty is not :home {
     crew.pass_hour(edit railway, land, now)
     now += 1
@@ -24,6 +26,19 @@ test "sunlight cuts a shift short" {
   expect worked == 42 and crew.air >= 4
 }
 
+test "a crew in a rim's shadow uses no more air than at night" {
+  // With no ore, the railhead stays at 800 km, where the sun is well up by hour 270.
+  (rim_km, air_per_hour) = each((785, 1), (815, 3))
+  land = Land { ..Land.flat(), rims: [Rim { km: rim_km, meters: 2000 }] }
+  var railway = Railway.new(land.sections), crew = Crew.setting_out(800)
+  while railway.can_pay() { railway.work() }
+  railway.roll(800)
+  expect Sky.at(land, 800, 270).is_in_shadow() == (rim_km < 800)
+  expect crew.safe_hours(railway, land, 270) == 145 / air_per_hour
+  for now in 270..280 { crew.pass_hour(edit railway, land, now) }
+  expect crew.air == 150 - 10 * air_per_hour
+}
+
 test "a crew turns home at the very hour that was predicted, as dawn reaches it" {
   land = Land.flat()
 
@@ -43,6 +58,14 @@ test "a crew turns home at the very hour that was predicted, as dawn reaches it"
   }
 
   expect crew.duty is :returning
+}
+
+test "a crew that works right beside the town still comes home with its reserve" {
+  var railway = Railway.new(Land.flat().sections)
+  while railway.can_pay() { railway.work() }
+  railway.roll(800)
+  (crew, worked) = round_trip(edit railway, Land.flat(), 0)
+  expect worked == 145 and crew.air == 4
 }
 
 test "a crew turns back from a railhead that's too far away" {

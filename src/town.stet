@@ -105,6 +105,7 @@ pub fn Town.pass_hour(edit self) -> List<Event> {
   var events = List<Event>()
   if @outcome() is not none { return events }
 
+  @recall_crews(edit events)
   used = if @mine_to_work() is some(mine) { @dig(mine, edit events) } else { @roll(edit events) }
   @run_crews(edit events)
   @hour += 1
@@ -167,6 +168,14 @@ fn Town.roll(edit self, edit events: List<Event>) -> Size {
   @activity = activity
   @railway.roll(km)
   motor_power(km)
+}
+
+// This comes before anything moves, so that each crew goes by the safe time that the player saw.
+fn Town.recall_crews(edit self, edit events: List<Event>) {
+  for number in 0..@crews.size {
+    has_turned = @crews[number].heed_safe_time(@railway, @land.value, @hour)
+    if has_turned { events.push(:crew_turned(number)) }
+  }
 }
 
 fn Town.run_crews(edit self, edit events: List<Event>) {

@@ -1,0 +1,80 @@
+// Crews in whole games, where the town and the railhead move under them.
+import ./crew { Crew }
+import ./land { Land }
+import ./playing { Move, make_move, steer }
+import ./sky { Sky }
+import ./town { Town }
+
+fn air_to_work(town: Town, km: Int, hour: Int) -> Int {
+  if Sky.at(town.land.value, km, hour).light() > 0.0 { 3 } else { 1 }
+}
+
+// Counts the hours of work that would leave 4 units of air after driving home at 40 km/h.
+fn safe_hours_by_trial(town: Town, crew: Crew) -> Int {
+  site = town.railway.railhead_km()
+  var air = crew.air - 1, hours = 0
+  for _ in town.km() + 40..site by 40 { air -= 1 }
+  loop {
+    air -= air_to_work(town, site, town.hour + hours)
+    if air < 4 { return hours }
+    hours += 1
+  }
+}
+
+fn is_on_shift(crew: Crew) -> Bool { crew.duty is :outbound | :working | :waiting_for_ore }
+
+// Passes an hour, and returns how many crews turned home in it.
+fn pass_checked_hour(edit town: Town) -> Int {
+  if town.outcome() is not none { return 0 }
+  before = copy town
+  events = town.pass_hour()
+  for number, was in before.crews {
+    if was.duty is :home { continue }
+    crew = town.crews[number]
+    has_turned = is_on_shift(was) and not is_on_shift(crew)
+    expect events.count(event => event == :crew_turned(number)) == if has_turned { 1 } else { 0 }
+    expect crew.air >= 4
+    if is_on_shift(was) and town.railway.next_section() is not none {
+      check_hour_of_shift(before, town, number)
+    }
+  }
+
+  events.count(event => event is :crew_turned(_))
+}
+
+fn check_hour_of_shift(before: Town, after: Town, number: Size) {
+  (was, crew) = (before.crews[number], after.crews[number])
+  safe = was.safe_hours(before.railway, before.land.value, before.hour)
+  expect safe == safe_hours_by_trial(before, was)
+
+  // Another crew's new section can add an hour to the drive, and move the work into the sun.
+  may_turn_early = safe <= 3 and after.railway.finished > before.railway.finished
+  if safe == 0 or not may_turn_early { expect is_on_shift(crew) == (safe > 0) }
+
+  is_outside = crew.duty is :working | :waiting_for_ore
+  expect was.air - crew.air
+    == if is_outside { air_to_work(before, crew.km, before.hour) } else { 1 }
+}
+
+test "all through a lap, each crew turns home as its safe time runs out" {
+  var town = Town.new(Land.from_seed(u32(each(0..3)))), shifts = 0
+  for mine in 0..town.mines.size { town.schedule_stop(mine, 1000) }
+  while town.outcome() is none {
+    steer(edit town)
+    shifts += pass_checked_hour(edit town)
+  }
+
+  expect shifts > 40
+}
+
+test "crews keep to their safe time in careless play" (seed: u32, moves: List<Move>) {
+  var town = Town.new(Land.from_seed(seed))
+  _ = town.send_crew()
+  for move in moves {
+    if move is :wait(hours) {
+      for _ in 0..hours % 48 { _ = pass_checked_hour(edit town) }
+    } else {
+      make_move(edit town, move)
+    }
+  }
+}
