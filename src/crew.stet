@@ -28,6 +28,8 @@ pub type Crew {
 
 pub fn Crew.new() -> Crew { Crew {} }
 
+pub fn Crew.is_on_shift(self) -> Bool { @duty is :outbound | :working | :waiting_for_ore }
+
 // The town only ever moves toward its crews, so the drive can't take longer than this. Coming
 // in takes an hour even from right beside it.
 fn hours_to_town(km: Size, town_km: Size) -> Int { max(km - town_km, 1).ceil_div(rover_speed) }
@@ -48,6 +50,19 @@ fn air_for_work(land: Land, km: Int, hour: Int) -> Int {
   if Sky.at(land, km, hour).is_sun_up() { air_in_sun } else { 1 }
 }
 
+// This is for claims, to which it's none if the call would panic.
+fn is_railhead_sunlit(railway: Railway, land: Land, hour: Int) -> Bool? {
+  Sky.at(land, railway.railhead_km(), hour).is_sun_up()
+}
+
+// The air that it takes to work at the railhead for this many hours.
+spec fn air_for_shift(railway: Railway, land: Land, start: Size, hours: Int) -> Int {
+  if hours <= 0 { return 0 }
+  last = start + hours - 1
+  is_sunlit = last <= Int.max_value() and is_railhead_sunlit(railway, land, last) == true
+  air_for_shift(railway, land, start, hours - 1) + if is_sunlit { 3 } else { 1 }
+}
+
 // The air that the crew wouldn't need for the drive home from the railhead.
 fn Crew.spare_air(self, railway: Railway) -> Int {
   @air - reserve_air - hours_to_town(railway.railhead_km(), railway.town_km)
@@ -62,13 +77,25 @@ pub fn Crew.safe_hours(
   now: Size,
   at_most: Size = full_air,
 ) -> Size {
+  claim (result > 0)
+    == (at_most > 0 and air_for_work(land, railway.railhead_km(), now) <= @spare_air(railway))
+
+  // The spare air covers that many hours of work, and not one more.
+  claim result <= at_most
   claim if result > 0 {
-    air_for_work(land, railway.railhead_km(), now) <= @spare_air(railway)
+    air_for_shift(railway, land, now, result) <= @spare_air(railway)
+  }
+
+  claim if result < at_most {
+    air_for_shift(railway, land, now, result + 1) > @spare_air(railway)
   }
 
   site = railway.railhead_km()
   var spare = @spare_air(railway)
   for hours in 0..at_most {
+    invariant spare == @spare_air(railway) - air_for_shift(railway, land, now, hours)
+    invariant hours == 0 or spare >= 0
+
     spare -= air_for_work(land, site, now + hours)
     if spare < 0 { return hours }
   }
@@ -76,9 +103,17 @@ pub fn Crew.safe_hours(
   at_most
 }
 
+// The rules look just one hour ahead, and the screen shows the whole count. They agree.
+pub proof fn one_hour_is_enough(crew: Crew, railway: Railway, land: Land, now: Size) {
+  claim (crew.safe_hours(railway, land, now, 1) == 0) == (crew.safe_hours(railway, land, now) == 0)
+}
+
 // Turns the crew for home if it's on a shift with no safe time left. Returns whether it turned.
 pub fn Crew.heed_safe_time(edit self, railway: Railway, land: Land, now: Size) -> Bool {
-  if @duty is :home | :returning or @safe_hours(railway, land, now, at_most: 1) > 0 { return false }
+  claim result == ((old self).is_on_shift() and (old self).safe_hours(railway, land, now, 1) == 0)
+  claim self == if result { Crew { ..old self, duty: :returning } } else { old self }
+
+  if not @is_on_shift() or @safe_hours(railway, land, now, at_most: 1) > 0 { return false }
   @duty = :returning
   true
 }
@@ -91,6 +126,16 @@ pub fn Crew.pass_hour(edit self, edit railway: Railway, land: Land, now: Size) {
   // A crew with no safe time left turns home, and a crew that has turned doesn't turn back.
   claim if (old self).safe_hours(old railway, land, now, 1) == 0 or old @duty is :returning {
     @duty is :home or (@duty is :returning and @km == old @km - rover_speed)
+  }
+
+  // Nothing else ends a shift while there's track to lay.
+  claim if (old self).is_on_shift() and (old self).safe_hours(old railway, land, now, 1) > 0 {
+    @is_on_shift() or railway.next_section() is none
+  }
+
+  // An hour at the railhead takes just the air that the safe time allowed for it.
+  claim if @duty is :working | :waiting_for_ore {
+    @air == old @air - air_for_shift(old railway, land, now, 1)
   }
 
   if @duty is :home { return }

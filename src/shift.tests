@@ -21,8 +21,6 @@ fn safe_hours_by_trial(town: Town, crew: Crew) -> Int {
   }
 }
 
-fn is_on_shift(crew: Crew) -> Bool { crew.duty is :outbound | :working | :waiting_for_ore }
-
 // Passes an hour, and returns how many crews turned home in it.
 fn pass_checked_hour(edit town: Town) -> Int {
   if town.outcome() is not none { return 0 }
@@ -31,10 +29,10 @@ fn pass_checked_hour(edit town: Town) -> Int {
   for number, was in before.crews {
     if was.duty is :home { continue }
     crew = town.crews[number]
-    has_turned = is_on_shift(was) and not is_on_shift(crew)
+    has_turned = was.is_on_shift() and not crew.is_on_shift()
     expect events.count(event => event == :crew_turned(number)) == if has_turned { 1 } else { 0 }
     expect crew.air >= 4
-    if is_on_shift(was) and town.railway.next_section() is not none {
+    if was.is_on_shift() and town.railway.next_section() is not none {
       check_hour_of_shift(before, town, number)
     }
   }
@@ -49,7 +47,7 @@ fn check_hour_of_shift(before: Town, after: Town, number: Size) {
 
   // Another crew's new section can add an hour to the drive, and move the work into the sun.
   may_turn_early = safe <= 3 and after.railway.finished > before.railway.finished
-  if safe == 0 or not may_turn_early { expect is_on_shift(crew) == (safe > 0) }
+  if safe == 0 or not may_turn_early { expect crew.is_on_shift() == (safe > 0) }
 
   is_outside = crew.duty is :working | :waiting_for_ore
   expect was.air - crew.air

@@ -102,6 +102,15 @@ pub fn Town.pass_hour(edit self) -> List<Event> {
   claim if (old self).outcome() is none { @hour == old @hour + 1 }
   claim identical(@land, old @land)
 
+  // A crew that shows no safe time turns home, however the town and the railhead then move.
+  claim if (old self).outcome() is none {
+    every number, crew in old @crews {
+      if crew.safe_hours(old @railway, @land.value, old @hour, 1) == 0 or not crew.is_on_shift() {
+        not @crews[number].is_on_shift()
+      }
+    }
+  }
+
   var events = List<Event>()
   if @outcome() is not none { return events }
 
@@ -172,13 +181,34 @@ fn Town.roll(edit self, edit events: List<Event>) -> Size {
 
 // This comes before anything moves, so that each crew goes by the safe time that the player saw.
 fn Town.recall_crews(edit self, edit events: List<Event>) {
+  claim identical(self, Town { ..old self, crews: @crews }) and @crews.size == old @crews.size
+  claim every number, crew in old @crews {
+    if crew.safe_hours(@railway, @land.value, @hour, 1) == 0 or not crew.is_on_shift() {
+      not @crews[number].is_on_shift()
+    }
+  }
+
   for number in 0..@crews.size {
+    invariant identical(self, Town { ..old self, crews: @crews }) and @crews.size == old @crews.size
+    invariant every later in number..@crews.size { @crews[later] == (old @crews)[later] }
+    invariant every done in 0..number {
+      if (old @crews)[done].safe_hours(old @railway, old @land.value, old @hour, 1) == 0
+          or not (old @crews)[done].is_on_shift() {
+        not @crews[done].is_on_shift()
+      }
+    }
+
     has_turned = @crews[number].heed_safe_time(@railway, @land.value, @hour)
     if has_turned { events.push(:crew_turned(number)) }
   }
 }
 
 fn Town.run_crews(edit self, edit events: List<Event>) {
+  claim @crews.size == old @crews.size
+  claim every number, crew in old @crews {
+    if not crew.is_on_shift() { not @crews[number].is_on_shift() }
+  }
+
   could_pay = @railway.can_pay()
   for number in 0..@crews.size {
     before = @crews[number].duty
