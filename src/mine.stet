@@ -9,6 +9,9 @@ pub type Mine {
   // The hours that the town has yet to stand here. It's 0 if there's no stop.
   pub readonly stop_hours: Size = 0,
 }
+  claim @tonnes_left <= @lode.tonnes
+  // Even the last hour of a stop has ore to dig.
+  claim (@stop_hours - 1) * @lode.rate < @tonnes_left
 
 pub fn Mine.new(take lode: Lode) -> Mine {
   Mine { tonnes_left: lode.tonnes, lode: Frozen.of(lode) }

@@ -6,7 +6,7 @@ pub const starting_sections = 30
 pub const starting_ore = 200
 
 pub type Railway {
-  sections: Frozen<List<Ground>>,
+  pub readonly sections: Frozen<List<Ground>>,
   // The track is finished from the starting point to the end of this many sections.
   pub readonly finished: Size = starting_sections,
   // The crew hours that have gone into the next section.

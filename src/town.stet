@@ -55,6 +55,10 @@ pub type Town {
 }
   // Every crew that's out has the air to drive home.
   claim every crew in @crews { crew.can_get_home(@railway.town_km) }
+  // The hold has received just the ore that's gone from the lodes.
+  claim @railway.mined == @mines.sum(mine => mine.lode.tonnes - mine.tonnes_left)
+  // The railway charges for the ground that's on the map.
+  claim @railway.sections.value == @land.sections
 
 pub fn Town.new(take land: Land) -> Town {
   railway = Railway.new(land.sections)
@@ -101,6 +105,10 @@ pub fn Town.send_crew(edit self) -> Size {
 pub fn Town.pass_hour(edit self) -> List<Event> {
   claim if (old self).outcome() is none { @hour == old @hour + 1 }
   claim identical(@land, old @land)
+
+  // The town never backs up or exceeds its set speed, and it's rolling just if it moved.
+  claim old @km() <= @km() <= old @km() + @speed
+  claim if (old self).outcome() is none { (@activity is :rolling) == (@km() != old @km()) }
 
   // A crew that shows no safe time turns home, however the town and the railhead then move.
   claim if (old self).outcome() is none {
