@@ -31,6 +31,8 @@ pub type App {
 }
   // The forecast is never out of date.
   claim identical(@forecast, Forecast.of(@town))
+  // The log celebrates each double sunrise once, and otherwise only the finish.
+  claim @log.count(entry => entry.tone is :celebration) == @town.feats()
 
 pub fn App.new(seed: u32) -> App {
   town = Town.new(Land.from_seed(seed))

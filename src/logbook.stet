@@ -8,6 +8,8 @@ pub data Entry { hour: Size, tone: Tone, text: Text }
 
 // `town` is as the event left it.
 pub fn Entry.of(event: Event, town: Town) -> Entry {
+  claim (result.tone is :celebration) == event.is_feat()
+
   (tone, text) = describe(event, town)
   Entry { hour: town.hour, tone, text }
 }

@@ -36,6 +36,10 @@ pub type Event =
   | harmed(Harm)
   | ended(Outcome)
 
+pub spec fn Event.is_feat(self) -> Bool { self is :saw(:double_sunrise) | :ended(:circled) }
+
+pub spec fn feats_in(events: [Event]) -> Int { events.count(event => event.is_feat()) }
+
 pub type Refusal = no_crew_home | not_enough_power | track_complete
 
 pub type Town {
@@ -74,6 +78,11 @@ pub fn Town.outcome(self) -> Outcome? {
   if @vitals.hull == 0 { :wrecked } else if @km() >= equator_km { :circled } else { none }
 }
 
+// How many things the town has had to celebrate.
+pub spec fn Town.feats(self) -> Int {
+  @double_sunrises + if @outcome() is some(:circled) { 1 } else { 0 }
+}
+
 // The number of the first mine that the town hasn't passed, or one past the last.
 pub fn Town.next_mine(self) -> Size { @mines.partition_point(mine => mine.lode.km < @km()) }
 
@@ -101,6 +110,21 @@ pub fn Town.send_crew(edit self) -> Size {
   number
 }
 
+// What makes a double sunrise, for a town before and after an hour: the sun sets on it in an hour
+// when it doesn't move, and is going forward when it next comes up.
+spec fn has_watched_sun(before: Town, after: Town) -> Bool {
+  counted = after.double_sunrises - before.double_sunrises
+  if after.sky().is_sun_up() {
+    is_double = before.sunwatch is :sun_backed_down and not orbit.is_backing_up(after.hour)
+    after.sunwatch is :sun_up and counted == if is_double { 1 } else { 0 }
+  } else if before.sunwatch is :sun_up {
+    counted == 0
+      and after.sunwatch == if after.km() == before.km() { :sun_backed_down } else { :sun_down }
+  } else {
+    counted == 0 and after.sunwatch == before.sunwatch
+  }
+}
+
 // Returns what's worth telling the player. Once the game has ended, time stands still.
 pub fn Town.pass_hour(edit self) -> List<Event> {
   claim if (old self).outcome() is none { @hour == old @hour + 1 }
@@ -109,6 +133,10 @@ pub fn Town.pass_hour(edit self) -> List<Event> {
   // The town never backs up or exceeds its set speed, and it's rolling just if it moved.
   claim old @km() <= @km() <= old @km() + @speed
   claim if (old self).outcome() is none { (@activity is :rolling) == (@km() != old @km()) }
+
+  // Each double sunrise is counted and reported once, and so is the end of the lap.
+  claim if (old self).outcome() is none { has_watched_sun(old self, self) }
+  claim feats_in(result) == @feats() - (old self).feats()
 
   // A crew that shows no safe time turns home, however the town and the railhead then move.
   claim if (old self).outcome() is none {
@@ -189,6 +217,7 @@ fn Town.roll(edit self, edit events: List<Event>) -> Size {
 
 // This comes before anything moves, so that each crew goes by the safe time that the player saw.
 fn Town.recall_crews(edit self, edit events: List<Event>) {
+  claim feats_in(events) == feats_in(old events)
   claim identical(self, Town { ..old self, crews: @crews }) and @crews.size == old @crews.size
   claim every number, crew in old @crews {
     if crew.safe_hours(@railway, @land.value, @hour, 1) == 0 or not crew.is_on_shift() {
@@ -212,6 +241,7 @@ fn Town.recall_crews(edit self, edit events: List<Event>) {
 }
 
 fn Town.run_crews(edit self, edit events: List<Event>) {
+  claim feats_in(events) == feats_in(old events)
   claim @crews.size == old @crews.size
   claim every number, crew in old @crews {
     if not crew.is_on_shift() { not @crews[number].is_on_shift() }
