@@ -30,9 +30,47 @@ pub type Linger =
 
 pub data Forecast { if_staying: List<Prediction>, as_planned: List<Prediction>, linger: Linger }
 
+// This is for claims, to which it's none if the call would panic.
+fn an_hour_later(town: Town) -> Town? {
+  var later = copy town
+  _ = later.pass_hour()
+  later
+}
+
+// The town as the game will have it after this many hours with no orders.
+spec fn town_after(town: Town, hours: Int) -> Town? {
+  if hours <= 0 { return town }
+  an_hour_later(try town_after(town, hours - 1))
+}
+
+// Whether this is what happens to the town in the hour that begins `ahead` hours from now.
+spec fn Prediction.comes_true(self, town: Town, ahead: Int) -> Bool {
+  before = town_after(town, ahead) else return false
+  after = town_after(town, ahead + 1) else return false
+  @hour == after.hour
+    and @km == after.km()
+    and @vitals == after.vitals
+    and @activity == after.activity
+    and @harm == after.harm
+    and @is_double_sunrise == (after.double_sunrises > before.double_sunrises)
+}
+
+// There's a true prediction for each hour, up to the horizon or the end of the game.
+spec fn all_come_true(predictions: [Prediction], town: Town) -> Bool {
+  town_after(town, predictions.size) is some(last)
+    and (predictions.size == horizon_hours or last.outcome() is not none)
+    and every ahead, prediction in predictions { prediction.comes_true(town, ahead) }
+}
+
+fn halted(take town: Town) -> Town {
+  town.speed = 0
+  town
+}
+
 pub fn Forecast.of(town: Town) -> Forecast {
-  var standing = copy town
-  standing.speed = 0
+  claim all_come_true(result.as_planned, town) and all_come_true(result.if_staying, halted(town))
+
+  standing = halted(town)
   Forecast {
     if_staying: run_ahead(standing),
     as_planned: run_ahead(town),
@@ -42,6 +80,8 @@ pub fn Forecast.of(town: Town) -> Forecast {
 
 // The list is cut short if the game would end.
 fn run_ahead(town: Town) -> List<Prediction> {
+  claim all_come_true(result, town)
+
   // Each predicted sun is the one that the spin and the orbit give for that hour and place.
   claim every ahead, prediction in result {
     identical(prediction.sky, Sky.at(town.land.value, prediction.km, town.hour + ahead + 1))
@@ -50,8 +90,13 @@ fn run_ahead(town: Town) -> List<Prediction> {
   var future = copy town, predictions = List<Prediction>()
   while predictions.size < horizon_hours and future.outcome() is none {
     invariant future.hour == town.hour + predictions.size and identical(future.land, town.land)
+    invariant identical(town_after(town, predictions.size), some(future))
+    invariant predictions.size <= horizon_hours
+    invariant every ahead, prediction in predictions { prediction.comes_true(town, ahead) }
 
+    spec before = future
     events = future.pass_hour()
+    prove identical(an_hour_later(before), some(future))
     predictions.push(Prediction {
       hour: future.hour,
       km: future.km(),

@@ -137,6 +137,7 @@ pub fn Town.pass_hour(edit self) -> List<Event> {
   // Each double sunrise is counted and reported once, and so is the end of the lap.
   claim if (old self).outcome() is none { has_watched_sun(old self, self) }
   claim feats_in(result) == @feats() - (old self).feats()
+  claim result.has(:saw(:double_sunrise)) == (@double_sunrises > old @double_sunrises)
 
   // A crew that shows no safe time turns home, however the town and the railhead then move.
   claim if (old self).outcome() is none {
