@@ -1,4 +1,6 @@
 // The forecast has no model of its own. It runs a copy of the town ahead, by the game's own rules.
+part promises
+
 import ./sky { Sky }
 import ./town { Activity, Town }
 import ./vitals { Harm, Vitals, heat_change }
@@ -30,45 +32,19 @@ pub type Linger =
 
 pub data Forecast { if_staying: List<Prediction>, as_planned: List<Prediction>, linger: Linger }
 
-// This is for claims, to which it's none if the call would panic.
-fn an_hour_later(town: Town) -> Town? {
-  var later = copy town
-  _ = later.pass_hour()
-  later
-}
-
-// The town as the game will have it after this many hours with no orders.
-spec fn town_after(town: Town, hours: Int) -> Town? {
-  if hours <= 0 { return town }
-  an_hour_later(try town_after(town, hours - 1))
-}
-
-// Whether this is what happens to the town in the hour that begins `ahead` hours from now.
-spec fn Prediction.comes_true(self, town: Town, ahead: Int) -> Bool {
-  before = town_after(town, ahead) else return false
-  after = town_after(town, ahead + 1) else return false
-  @hour == after.hour
-    and @km == after.km()
-    and @vitals == after.vitals
-    and @activity == after.activity
-    and @harm == after.harm
-    and @is_double_sunrise == (after.double_sunrises > before.double_sunrises)
-}
-
-// There's a true prediction for each hour, up to the horizon or the end of the game.
-spec fn all_come_true(predictions: [Prediction], town: Town) -> Bool {
-  town_after(town, predictions.size) is some(last)
-    and (predictions.size == horizon_hours or last.outcome() is not none)
-    and every ahead, prediction in predictions { prediction.comes_true(town, ahead) }
-}
-
 fn halted(take town: Town) -> Town {
   town.speed = 0
   town
 }
 
+fn running_for_it(take town: Town) -> Town {
+  town.run_for_it()
+  town
+}
+
 pub fn Forecast.of(town: Town) -> Forecast {
   claim all_come_true(result.as_planned, town) and all_come_true(result.if_staying, halted(town))
+  claim result.linger.comes_true(halted(town))
 
   standing = halted(town)
   Forecast {
@@ -112,8 +88,16 @@ fn run_ahead(town: Town) -> List<Prediction> {
 }
 
 fn linger(take standing: Town) -> Linger {
+  require standing.speed == 0
+  claim result.comes_true(old standing)
+
   var unharmed = List<Town>()
   while unharmed.size < horizon_hours and standing.outcome() is none {
+    invariant standing.speed == 0 and standing.outcome() == (old standing).outcome()
+    invariant identical(town_after(old standing, unharmed.size), some(standing))
+    invariant is_unharmed_for(old standing, unharmed.size)
+    invariant every hour, town in unharmed { identical(town_after(old standing, hour), some(town)) }
+
     hours = unharmed.size
     unharmed.push(standing)
     _ = standing.pass_hour()
@@ -131,27 +115,40 @@ fn linger(take standing: Town) -> Linger {
 // A crater's shadow doesn't count as an escape, since the sun goes on climbing behind the rim.
 // Nor does being stuck where the night hasn't ended, or where the sun backs down by itself.
 fn can_escape(town: Town) -> Bool {
+  claim if result { reaches_day_of_night(running_for_it(town)) }
+
   if town.sky().is_night() { return false }
 
-  var running = copy town
-  running.run_for_it()
-  for _ in 0..horizon_hours {
+  var running = running_for_it(town)
+  spec start = running
+  for hours in 0..horizon_hours {
+    invariant identical(town_after(start, hours), some(running)) and is_unharmed_for(start, hours)
+
     _ = running.pass_hour()
     if running.harm is not none { return false }
-    if is_out_of_danger(running) { return running.km() > town.km() and gets_respite(running) }
+    prove identical(town_after(start, hours + 1), some(running))
+    prove is_unharmed_for(start, hours + 1)
+    if is_sheltered(running) { return running.km() > town.km() and gets_respite(running) }
   }
 
   false
 }
 
-fn is_out_of_danger(town: Town) -> Bool {
-  town.harm is none and (town.outcome() is some(:circled) or town.sky().is_night())
-}
+fn is_sheltered(town: Town) -> Bool { town.outcome() is some(:circled) or town.sky().is_night() }
 
 fn gets_respite(take town: Town) -> Bool {
-  for _ in 0..respite_hours {
+  proved require is_sheltered(town)
+  claim if result { has_day_of_night(old town) }
+
+  for hours in 0..respite_hours {
+    invariant identical(town_after(old town, hours), some(town))
+      and is_unharmed_for(old town, hours)
+    invariant every hour in 0..=hours {
+      town_after(old town, hour) is some(later) and is_sheltered(later)
+    }
+
     _ = town.pass_hour()
-    if not is_out_of_danger(town) { return false }
+    if town.harm is not none or not is_sheltered(town) { return false }
   }
 
   true

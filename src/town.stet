@@ -130,6 +130,9 @@ pub fn Town.pass_hour(edit self) -> List<Event> {
   claim if (old self).outcome() is none { @hour == old @hour + 1 }
   claim identical(@land, old @land)
 
+  // Only harm changes the hull.
+  claim if @harm is none { @vitals.hull == old @vitals.hull }
+
   // The town never backs up or exceeds its set speed, and it's rolling just if it moved.
   claim old @km() <= @km() <= old @km() + @speed
   claim if (old self).outcome() is none { (@activity is :rolling) == (@km() != old @km()) }

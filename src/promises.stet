@@ -1,0 +1,70 @@
+// What it means for a forecast to come true. Only claims use these.
+part of forecast
+
+// To a claim, this is none if the call would panic.
+fn an_hour_later(town: Town) -> Town? {
+  var later = copy town
+  _ = later.pass_hour()
+  later
+}
+
+// The town as the game will have it after this many hours with no orders.
+spec fn town_after(town: Town, hours: Int) -> Town? {
+  if hours <= 0 { return town }
+  an_hour_later(try town_after(town, hours - 1))
+}
+
+// Whether this is what happens to the town in the hour that begins `ahead` hours from now.
+spec fn Prediction.comes_true(self, town: Town, ahead: Int) -> Bool {
+  before = town_after(town, ahead) else return false
+  after = town_after(town, ahead + 1) else return false
+  @hour == after.hour
+    and @km == after.km()
+    and @vitals == after.vitals
+    and @activity == after.activity
+    and @harm == after.harm
+    and @is_double_sunrise == (after.double_sunrises > before.double_sunrises)
+}
+
+// There's a true prediction for each hour, up to the horizon or the end of the game.
+spec fn all_come_true(predictions: [Prediction], town: Town) -> Bool {
+  town_after(town, predictions.size) is some(last)
+    and (predictions.size == horizon_hours or last.outcome() is not none)
+    and every ahead, prediction in predictions { prediction.comes_true(town, ahead) }
+}
+
+spec fn is_unharmed_for(town: Town, hours: Int) -> Bool {
+  every hour in 0..=hours {
+    town_after(town, hour) is some(later) and later.vitals.hull == town.vitals.hull
+  }
+}
+
+spec fn has_day_of_night(town: Town) -> Bool {
+  is_unharmed_for(town, 24) and every hour in 0..=24 {
+    town_after(town, hour) is some(later) and is_sheltered(later)
+  }
+}
+
+spec fn reaches_day_of_night(town: Town) -> Bool {
+  any hours in 1..=horizon_hours {
+    is_unharmed_for(town, hours)
+      and town_after(town, hours) is some(later)
+      and has_day_of_night(later)
+  }
+}
+
+// What each piece of advice promises a town that stands still.
+spec fn Linger.comes_true(self, standing: Town) -> Bool {
+  match self {
+    :past_horizon => standing.outcome() is not none or is_unharmed_for(standing, 16 * 24)
+    :until_blackout(hours) => is_first_harm(standing, :blackout, hours)
+    :until_overheating(hours) => is_first_harm(standing, :overheating, hours)
+    :then_run(hours) => is_unharmed_for(standing, hours)
+      and town_after(standing, hours) is some(later)
+      and reaches_day_of_night(running_for_it(later))
+  }
+}
+
+spec fn is_first_harm(town: Town, harm: Harm, hours: Int) -> Bool {
+  is_unharmed_for(town, hours) and town_after(town, hours + 1) is some(later) and later.harm == harm
+}
