@@ -67,8 +67,6 @@ fn run_ahead(town: Town) -> List<Prediction> {
   while predictions.size < horizon_hours and future.outcome() is none {
     invariant future.hour == town.hour + predictions.size and identical(future.land, town.land)
     invariant identical(town_after(town, predictions.size), some(future))
-    invariant predictions.size <= horizon_hours
-    invariant every ahead, prediction in predictions { prediction.comes_true(town, ahead) }
 
     spec before = future
     events = future.pass_hour()

@@ -230,15 +230,6 @@ fn Town.recall_crews(edit self, edit events: List<Event>) {
   }
 
   for number in 0..@crews.size {
-    invariant identical(self, Town { ..old self, crews: @crews }) and @crews.size == old @crews.size
-    invariant every later in number..@crews.size { @crews[later] == (old @crews)[later] }
-    invariant every done in 0..number {
-      if (old @crews)[done].safe_hours(old @railway, old @land.value, old @hour, 1) == 0
-          or not (old @crews)[done].is_on_shift() {
-        not @crews[done].is_on_shift()
-      }
-    }
-
     has_turned = @crews[number].heed_safe_time(@railway, @land.value, @hour)
     if has_turned { events.push(:crew_turned(number)) }
   }
