@@ -86,7 +86,9 @@ fn Land.add_lodes(edit self, edit rng: random.Rng) {
   while km < equator_km {
     next = min(km + rng.between(320, 480), equator_km)
     price = @sections[km / section_km..next.ceil_div(section_km)].sum(ground => ground.price)
-    tonnes = price * rng.between(110, 160) / 100
+
+    // Just before the finish, the price is so small that the margin could round down to nothing.
+    tonnes = max(price * rng.between(110, 160) / 100, price + 1)
     @lodes.push(Lode { name: names[@lodes.size], km, tonnes, rate: rng.between(9, 24) })
     km = next
   }

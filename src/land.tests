@@ -2,14 +2,20 @@ test "a seed always gives the same land, and another seed doesn't" {
   expect Land.from_seed(7) == Land.from_seed(7) and Land.from_seed(7) != Land.from_seed(8)
 }
 
-test "each lode pays for the track to the next" (seed: u32) {
+fn check_lodes(seed: u32) {
   land = Land.from_seed(seed)
   for index, lode in land.lodes {
     next = land.lodes.get(index + 1)?.km else equator_km
     expect lode.km < next
     needed = land.sections[lode.km.ceil_div(10)..next.ceil_div(10)]
-    expect needed.sum(ground => ground.price) <= lode.tonnes
+    expect needed.sum(ground => ground.price) < lode.tonnes
   }
+}
+
+test "each lode more than pays for the track to the next" (seed: u32) { check_lodes(seed) }
+
+test "so does a lode that's only a section or two from the finish" {
+  check_lodes(each(2541, 12_519))
 }
 
 test "rims are in order, and none shades a lookout" (seed: u32) {

@@ -31,6 +31,10 @@ test "work waits for the last tonne of the price" {
   for _ in 0..500 { railway.work() }
   expect railway.finished == 44 and railway.ore == 13 and not railway.can_pay()
   railway.add_ore(1)
-  for _ in 0..8 { railway.work() }
+
+  // None of the rim's 8 hours were done during the wait.
+  for _ in 0..7 { railway.work() }
+  expect railway.finished == 44
+  railway.work()
   expect railway.finished == 45 and railway.ore == 0
 }

@@ -49,6 +49,7 @@ fn check_hour_of_shift(before: Town, after: Town, number: Size) {
   may_turn_early = safe <= 3 and after.railway.finished > before.railway.finished
   if safe == 0 or not may_turn_early { expect crew.is_on_shift() == (safe > 0) }
 
+  if crew.duty is :waiting_for_ore { expect not after.railway.can_pay() }
   is_outside = crew.duty is :working | :waiting_for_ore
   expect was.air - crew.air
     == if is_outside { air_to_work(before, crew.km, before.hour) } else { 1 }

@@ -34,3 +34,15 @@ test "there's light exactly when the sun is up" {
     }
   }
 }
+
+test "for a whole lap, the sun is level just where the orbit puts the dawn" {
+  flat = Land.flat()
+  for hour in 0..180 * 24 {
+    sun = orbit.sun_at(hour)
+    km = (sun.dawn / 360.0 * 15_330.0).round().to_int() else panic("dawn is finite")
+    sky = Sky.at(flat, km, hour)
+
+    // Half a km is 0.0117 degrees.
+    expect sky.altitude.abs() < 0.012 and sky.radius == sun.radius and sky.strength == sun.strength
+  }
+}

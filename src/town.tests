@@ -1,3 +1,4 @@
+import ./forecast { Forecast }
 import ./land { Lode, Rim }
 
 fn Town.pass_hours(edit self, hours: Int) -> List<Event> {
@@ -90,6 +91,19 @@ test "the drills need power" {
   town.schedule_stop(0, 1)
   town.vitals.power = 59
   expect town.pass_hour() == [:stop_ended(0)] and town.railway.ore == 200
+  expect town.activity is :out_of_power
+}
+
+test "digging takes power that standing doesn't" {
+  var digging = with_lodes_at([0]), idle = with_lodes_at([])
+  (digging.speed, idle.speed) = (0, 0)
+  expect digging.pass_hours(2).is_empty() and idle.pass_hours(2).is_empty()
+  expect idle.vitals.power - digging.vitals.power == 2 * 15
+}
+
+test "no crew is sent once the track is complete" {
+  var town = Town.new(Land { ..Land.flat(), sections: copy Land.flat().sections[..30] })
+  expect town.send_crew() fails :track_complete
 }
 
 // A town that's standing at `km` when the clock reads `hour`.
@@ -146,6 +160,11 @@ test "a town that's held at the railhead sees a double sunrise, whatever speed i
   town.speed = top_speed
   _ = town.pass_hours(380)
   expect town.activity is :out_of_track and town.double_sunrises == 1
+}
+
+test "a town with no track isn't told to run for a night that comes to it by itself" {
+  town = parked(Land.flat(), first_lookout_km().round_up(10), orbit.first_perihelion - 50)
+  expect town.sky().is_sun_up() and Forecast.of(town).linger is :until_overheating(_)
 }
 
 test "a town that creeps through the hour of the backward sunset sees no double sunrise" {

@@ -39,6 +39,10 @@ pub fn Vitals.pass_hour(edit self, sky: Sky, used: Size) -> Harm? {
   claim if @power > 0 and @heat < full { result is none }
   claim if result is none { @hull == old @hull }
 
+  // An hour of overheating costs 2% of it, and an hour of blackout 1%.
+  claim if result == :overheating { @hull == max(old @hull - 2 * full / 100, 0) }
+  claim if result == :blackout { @hull == max(old @hull - full / 100, 0) }
+
   power = @power + rounded(solar_power * sky.light()) - life_support_power - used
   heat = @heat + heat_change(sky)
   harm: Harm? = if heat > full { :overheating } else if power < 0 { :blackout } else { none }

@@ -26,3 +26,19 @@ test "the last of the battery is safe to use, and then the hull suffers" {
   expect vitals.spare_power() == 0 and vitals.pass_hour(sky_with_sun_at(-2.0), 0) is none
   expect vitals.pass_hour(sky_with_sun_at(-2.0), 0) == :blackout and vitals.hull == 0
 }
+
+test "a full heat gauge does no harm until it overflows" {
+  var vitals = Vitals { heat: 10_000 }
+  expect vitals.pass_hour(sky_with_sun_at(0.0), 0) is none and vitals.hull == 10_000
+}
+
+test "an hour of blackout costs 1% of the hull" {
+  var vitals = Vitals { power: 44 }
+  expect vitals.pass_hour(sky_with_sun_at(-2.0), 0) == :blackout and vitals.hull == 9900
+}
+
+test "a nearer sun gives more power and more heat" {
+  var vitals = Vitals { power: 5000, heat: 5000 }
+  _ = vitals.pass_hour(Sky { ..sky_with_sun_at(8.0), strength: 1.5 }, 0)
+  expect vitals == Vitals { power: 5930, heat: 5840 }
+}
