@@ -7,6 +7,7 @@ data Strip {
   width: Int,
   linger: Text,
   plan: Text,
+  is_plan_red: Bool,
   if_stay: Text,
   on_plan: Text,
   power: Text,
@@ -24,6 +25,7 @@ fn Strip.of(app: App, columns: Size = 80) -> Strip {
     width: columns - 8,
     linger: linger.trim(),
     plan,
+    is_plan_red: screen.runs()[0].any(part => part.text.contains("Plan:") and part.style == alarm),
     if_stay: cells_after("If stay ", if_stay),
     on_plan: cells_after("On plan ", on_plan),
     power: cells_after("  power ", power),
@@ -114,6 +116,7 @@ fn Strip.check_plan(self, town: Town) {
   })
 
   expect @plan == plan_for(hours)
+  expect @is_plan_red == hours.first_items(36).any(hour => hour.is_harmful)
 }
 
 fn plan_for(hours: [Hour]) -> Text {
@@ -223,4 +226,26 @@ test "the strip counts down to the second sunrise, and not to the sunset before 
   expect check_strip(app).plan == "★ double sunrise in 1h"
   app.pass_hour()
   expect app.is_celebrating() and not check_strip(app).plan.contains("★")
+}
+
+test "a double sunrise doesn't hide a blackout that comes before it, or soon after it" {
+  var app = app_at_lookout(1), warnings = 0
+  while app.town.sky().is_sun_up() { app.pass_hour() }
+  if each(true, false) {
+    // The crews take the power that would have seen the town through the night.
+    for _ in 0..3 { app.send_crew() }
+  } else {
+    // The town will dash into the dark at the first gleam, with little left in its battery.
+    sunrise = play_out(app.town).find_where(hour => hour.is_double_sunrise) else panic("no sunrise")
+    app.lengthen_stop(sunrise + 1 - app.town.mines[app.selected].stop_hours)
+    app.change_speed(10)
+  }
+
+  while app.town.double_sunrises == 0 and app.town.outcome() is none {
+    strip = check_strip(app)
+    if strip.on_plan.contains("★") and strip.plan.starts_with("blackout") { warnings += 1 }
+    app.pass_hour()
+  }
+
+  expect warnings > 0
 }
