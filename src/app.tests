@@ -33,6 +33,19 @@ test "a refusal is logged once, however long the key is held" {
     == ["Cleo's crew sets out.", "Every crew is already out."]
 }
 
+test "the log tells what a stop dug, and how the sun went down" {
+  var app = App.new(1)
+  app.change_speed(6)
+  app.lengthen_stop(2)
+  for _ in 0..20 { app.pass_hour() }
+  lode = app.town.land.lodes[0]
+  expect app.log[1..].map(entry => entry.text) == [
+    "We have outrun the sun.",
+    "Drills down at {lode.name}.",
+    "The stop at {lode.name} ends, with {2 * lode.rate} t dug.",
+  ]
+}
+
 test "the game slows down once, when harm comes near" {
   var app = App.new(1)
   app.pace = :fast

@@ -15,10 +15,15 @@ test "the window shows as much of the sun as clears the skyline" {
 
 test "the side view shows just the finished track" {
   var frame = Frame.new((58, 7))
-  draw_side_view(edit frame, Town.new(Land.flat()))
+  var town = Town.new(Land.flat())
+  draw_side_view(edit frame, town)
 
   // The town's front stands on the first of the 30 sections.
   expect frame.text().lines()[4].trim() == "OoOoOoOo" + "═".repeat(29)
+
+  while town.km() < 200 { _ = town.pass_hour() }
+  draw_side_view(edit frame, town)
+  expect frame.text().lines()[4].trim() == "══════OoOoOoOo" + "═".repeat(9)
 }
 
 test "something of the sun shows just when it's up" {

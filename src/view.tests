@@ -1,7 +1,12 @@
 // A Session runs the view with no terminal.
+import ./orbit
+import ./playing { app_with_every_stop, play_hour }
+import ./town { Town }
 
-const right = "\x1b[C"
+const up = "\x1b[A"
 const down = "\x1b[B"
+const right = "\x1b[C"
+const left = "\x1b[D"
 
 type Player { app: App, session: ui.Session }
 
@@ -31,7 +36,14 @@ test "the keys set the speed, send a crew and schedule a stop" {
   expect player.press("c.").contains("Ada  outbound    35 km  safe 89h")
   expect player.press("{down}+++-").contains("/h  2h") and player.app.town.mines[1].stop_hours == 2
   expect player.press("s").contains("Speed 0 km/h")
-  expect player.press("r").contains("Speed 10 km/h")
+  expect player.press("r").contains("Speed 10 km/h") and player.app.town.mines[1].stop_hours == 0
+  expect player.press(left).contains("Speed 9 km/h")
+}
+
+test "the chosen lode stays in sight, and is the one that m schedules" {
+  var player = Player.new()
+  expect player.press(down.repeat(6) + up + "m").contains("> {player.app.town.mines[5].lode.name}")
+  expect player.app.town.mines.find_where(mine => mine.stop_hours > 0) == 5
 }
 
 test "time passes at the chosen pace, and not in a pause" {
@@ -43,12 +55,15 @@ test "time passes at the chosen pace, and not in a pause" {
   expect player.wait(40ms).contains("Day 1 02:00  >>>")
   _ = player.press(" ")
   expect player.wait(5s).contains("Day 1 02:00  PAUSED")
+  _ = player.press("2")
+  expect player.wait(139ms).contains("Day 1 02:00  >>")
+  expect player.wait(1ms).contains("Day 1 03:00  >>")
 }
 
 test "the game waits while the terminal is too small" {
   var player = Player.new()
   _ = player.press(" ")
-  player.session.resize((79, 24))
+  player.session.resize(each((79, 24), (80, 23)))
   expect player.press("").contains("80 by 24")
   _ = player.wait(5s)
   expect player.app.town.hour == 0
@@ -106,6 +121,7 @@ test "a lost game can be read about, and played again" {
   expect player.press("l").contains("The hull has failed")
   _ = player.press("\ra")
   expect player.app.town.hour == 0 and player.app.town.vitals.hull == 10_000
+  expect player.app.town == App.new(1).town
 }
 
 test "one q never ends a game that's under way, on any page or size of screen" {
@@ -138,4 +154,66 @@ test "q quits at once before the first hour, and after the last" {
   _ = player.press("")
   _ = player.press("q")
   expect player.session.has_quit()
+}
+
+// The screen's text, with one space between words, and no gauges' bars.
+fn words_of(screen: Str) -> Text {
+  screen.replace("█", "").replace("░", "").words().list().join(" ")
+}
+
+fn check_gauges(words: Str, town: Town) {
+  (levels, railway) = (town.vitals, town.railway)
+  stars = if town.double_sunrises > 0 { "★".repeat(town.double_sunrises) + " " } else { "" }
+  expect words.contains("Sunrise {stars}{town.km().with_commas()} of 15,330 km")
+  expect words.contains("Power {levels.power / 100}% Heat {levels.heat / 100}%")
+  expect words.contains("Hull {levels.hull / 100}% Speed {town.speed} km/h")
+  price = if railway.next_section() is some(ground) { ", section {ground.price} t" } else { "" }
+  expect words.contains("Ore {railway.ore} t{price} Track ahead {railway.km_ahead()} km")
+  for mine in town.mines.filter(each => each.lode.km >= town.km()).first_items(3) {
+    expect words.contains(" {mine.lode.km - town.km()} km {mine.tonnes_left} t {mine.lode.rate}/h")
+  }
+}
+
+fn check_crews(words: Str, town: Town) {
+  for number, name in ["Ada", "Bepi", "Cleo"] {
+    crew = town.crews[number]
+    away = "{max(crew.km - town.km(), 0)} km"
+    safe = "safe {crew.safe_hours(town.railway, town.land.value, town.hour)}h"
+    expect words.contains(match crew.duty {
+      :home => "{name} home,"
+      :outbound => "{name} outbound {away} {safe}"
+      :working => "{name} laying {away} {safe}"
+      :waiting_for_ore => "{name} no ore {away} {safe}"
+      :returning => "{name} returning {away}"
+    })
+  }
+}
+
+// At 80 columns, the window on the sun takes the first 21 of the rows above the gauges.
+fn check_picture(screen: Str, app: App) {
+  rows = screen.cut_text("\nPower").0.lines()
+  shows_sun = rows.any(row => row.char_list().first_items(21).any(char => char is '▁' | '▄' | '█'))
+  expect shows_sun == app.town.sky().is_sun_up()
+  expect screen.contains("behind a rim") == app.town.sky().is_in_shadow()
+  expect screen.contains("BACKING UP") == orbit.is_backing_up(app.town.hour)
+  expect rows.any(row => row.has('*')) == app.is_celebrating()
+}
+
+test "the screen shows the town as it is, all through a winning lap" {
+  set_time_limit(120s)
+  var player = Player { app: app_with_every_stop(1), session: ui.Session.new((80, 24)) }
+  _ = player.press("\r")
+  while player.app.town.outcome() is none {
+    if player.app.town.hour % 11 == 0 {
+      screen = player.press("")
+      check_gauges(words_of(screen), player.app.town)
+      check_crews(words_of(screen), player.app.town)
+      check_picture(screen, player.app)
+    }
+
+    play_hour(edit player.app)
+  }
+
+  ending = player.press("")
+  expect ending.contains("You have circled Mercury!") and ending.contains("2 double sunrises")
 }
