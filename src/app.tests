@@ -86,3 +86,20 @@ test "the log of a whole lap celebrates both double sunrises, and the finish" {
   expect first.text.contains("DOUBLE SUNRISE") and second.text.contains("DOUBLE SUNRISE")
   expect finish.text.contains("circled Mercury") and hours_of_fireworks == 2 * 24 + 1
 }
+
+test "past the last lode, orders about stops do nothing" {
+  set_time_limit(120s)
+  var app = app_with_every_stop(0)
+  while app.town.next_mine() < app.town.mines.size {
+    play_hour(edit app)
+    expect app.town.outcome() is none
+  }
+
+  before = copy app.town
+  for change in [-1, 1] {
+    app.select(change)
+    app.toggle_stop()
+    app.lengthen_stop(change)
+    expect app.town == before
+  }
+}

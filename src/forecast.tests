@@ -76,6 +76,28 @@ test "the time to linger is right all the way around the planet" {
   }
 }
 
+// Careless play alone seldom lives to see the sun slow down.
+type HourOfLap = Int where 0 <= it <= 176 * 24
+
+test "the time to linger is right when a careful pilot turns careless" (
+  seed: u32,
+  careful_hours: HourOfLap,
+  moves: List<Move>,
+) {
+  set_time_limit(120s)
+  var town = Town.new(Land.from_seed(seed))
+  for mine in 0..town.mines.size { town.schedule_stop(mine, 1000) }
+  while town.hour < careful_hours and town.outcome() is none {
+    steer(edit town)
+    _ = town.pass_hour()
+  }
+
+  for move in moves {
+    make_move(edit town, move)
+    expect Forecast.of(town).linger == linger_by_trial(town)
+  }
+}
+
 test "a town isn't told to run when its track ends short of the night" {
   var town = Town.new(Land.from_seed(7))
   for _ in 0..73 {

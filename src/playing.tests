@@ -10,7 +10,9 @@ pub fn make_move(edit town: Town, move: Move) {
   match move {
     :set_speed(speed) => town.speed = speed
     :send_crew => _ = town.send_crew() catch _ {}
-    :schedule(hours) => town.schedule_stop(town.next_mine(), Size(hours))
+    :schedule(hours) => if town.next_mine() < town.mines.size {
+      town.schedule_stop(town.next_mine(), Size(hours))
+    }
     :wait(hours) => for _ in 0..hours % 48 { _ = town.pass_hour() }
   }
 }
@@ -65,6 +67,10 @@ pub fn play_hour(edit app: App) {
 pub fn app_at_lookout(seed: u32) -> App {
   var app = app_with_every_stop(seed)
   lookout = app.town.land.lodes.first_where(lode => lode.is_lookout) else panic("there are two")
-  while app.town.km() < lookout.km { play_hour(edit app) }
+  while app.town.km() < lookout.km {
+    play_hour(edit app)
+    expect app.town.outcome() is none
+  }
+
   app
 }
