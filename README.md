@@ -31,23 +31,46 @@ orders. Here the town could wait 31 hours, until the `r`, and its plan ends in a
     If stay ░░░▒▒▓▓▓███████r████!!!!!!!!!!!!!!!!!!!!!!!!!!
     On plan ░░░▒░░░░······················!!!!!!!!!!!!!!!!!!!!!!!!!!!!░░
 
+"Then run" means that pressing `r` at that hour takes the town back into the night for a whole day,
+or to the finish, unharmed. If no run would, the strip says "no clean escape".
+
 ## What's proved
-- The town is never on unfinished track.
-- Each finished section has cost exactly its ground's price. Every other tonne is in the hold,
-  which is never in debt.
-- A crew with no predicted safe time left heads home, and doesn't turn back. Every crew that's out
-  has the air to reach the town, and none ever runs out.
-- Each sky in the forecast is the one that the game itself works out for that hour and place.
-  The forecast is always for the town as it is now, with the latest orders.
+- **Track.** The town is never on unfinished track, never backs up and never exceeds its set speed.
+  That it does roll, and halts for its stops, is only tested.
+- **Ore.** All that leaves a lode reaches the hold. Each finished section has cost exactly the price
+  of its ground on the map, and every other tonne is in the hold, which is never in debt. No stop
+  outlasts its ore. The prices themselves, and that crews finish their work, are only tested.
+- **Crews.** A crew's safe time is exactly the hours of work that its spare air covers, in the sun
+  and shade that are coming, if the town and the railhead stay where they are. A crew that begins
+  an hour with none heads home however they move, and doesn't turn back. Every crew that's out has
+  the air to reach the town, and none ever touches its reserve. That no more air is held back than
+  the drive and the reserve need is only tested.
+- **The forecast.** It's always for the town as it is now, with the latest orders. Every hour of it
+  comes true, if you stay or if you give no more orders: the place, the sky, the gauges, any harm
+  and any double sunrise. How the strip draws it is only tested.
+- **Lingering.** The town can stand unharmed for as long as the forecast says. If that names a harm,
+  it comes in the very next hour. If it says to run, the run gets its day of night, or finishes the
+  lap, unharmed. That it finds the last chance to run whenever there is one is only tested, and so
+  are what counts as night and what `r` does.
+- **Double sunrises.** One is counted just when the sun has set on the town in an hour when it
+  didn't move, and next comes up going forward. The log has one celebration for each, one for the
+  finish, and no others. Their words are only tested.
+- **The hull.** Only harm changes it: by 2% for an hour of overheating, and 1% for one of blackout.
+
+These proofs take the sky as given, and stop short of the screen.
 
 ## What's only tested
 - The orbit agrees with a step-by-step model of gravity, and the sun backs up only near perihelion.
 - How the sky follows from the orbit and the rims, and what it does to power and heat.
-- The prices themselves, that crews finish their work, and that what's dug reaches the hold.
-- The forecast's places and gauges come true, the time to linger is safe, and a crew's safe time is
-  right to the hour.
-- Each double sunrise is celebrated once, and nothing else is taken for one.
+- Crews in whole games. As the town and the railhead move, a safe time is worked out afresh each
+  hour, so it isn't a countdown, and can jump when the work enters or leaves a shadow. Until the
+  track is complete, no crew turns home with more than 3 hours showing.
+- The strip's cells, scale and advice match what then happens, in a winning lap and in lost games.
+  Of its colors, only the red of the plan's warning is tested.
+- The gauges, the lodes, the crews, the window on the sun, the keys, the pace and the question
+  before quitting. The side view is tested only for its track and its fireworks.
+- Each lode more than pays for the track to the next.
 - A simple pilot wins on twelve maps, and on one that was tried, no fixed speed does.
-- The screen and the keys, including that the strip draws what was forecast.
 
-Indexes and arithmetic that the compiler couldn't prove safe are checked at run time.
+Indexes and arithmetic that the compiler couldn't prove safe are checked at run time, and the proofs
+are about the calls that pass those checks.
