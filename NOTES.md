@@ -30,9 +30,9 @@
   than the ore needs, its hours pass even with no power, and then the town resumes its set speed.
 - A crew has air for 150 hours, and uses it three times as fast when it works in the sun. It waits at
   the railhead if there's no ore, and goes out again only when it's sent.
-- A crew's safe time is for the present railhead and town, so it shifts as they move. It counts
-  the drive out as work at the railhead. A crew that shows 0 hours turns home at once. One that
-  shows up to 3 may too, in an hour when another crew finishes a section.
+- A crew's safe time is for the present railhead and town, so it shifts as they move. It counts the
+  drive out as work at the railhead. A crew that shows 0 hours turns home at once. One that shows up
+  to 3 may too, in an hour when another crew finishes a section.
 - A section is paid for when it's finished, and isn't worked on unless the hold has its price.
 - The forecast looks 16 days ahead. It counts the crews that are out, and none that might be sent.
 - Each ordinary lode holds more ore than the track to the next one costs.

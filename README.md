@@ -55,7 +55,7 @@ or to the finish, unharmed. If no run would, the strip says "no clean escape".
 - **Double sunrises.** One is counted just when the sun has set on the town in an hour when it
   didn't move, and next comes up going forward. The log has one celebration for each, one for the
   finish, and no others. Their words are only tested.
-- **The hull.** Only harm changes it: by 2% for an hour of overheating, and 1% for one of blackout.
+- **The hull.** An hour of overheating costs 2% of it, one of blackout 1%, and any other nothing.
 
 These proofs take the sky as given, and stop short of the screen.
 

@@ -32,21 +32,16 @@ pub type Linger =
 
 pub data Forecast { if_staying: List<Prediction>, as_planned: List<Prediction>, linger: Linger }
 
-fn halted(take town: Town) -> Town {
-  town.speed = 0
-  town
-}
-
 fn running_for_it(take town: Town) -> Town {
   town.run_for_it()
   town
 }
 
 pub fn Forecast.of(town: Town) -> Forecast {
-  claim all_come_true(result.as_planned, town) and all_come_true(result.if_staying, halted(town))
-  claim result.linger.comes_true(halted(town))
+  claim all_come_true(result.as_planned, town) and all_come_true(result.if_staying, town.halted())
+  claim result.linger.comes_true(town.halted())
 
-  standing = halted(town)
+  standing = town.halted()
   Forecast {
     if_staying: run_ahead(standing),
     as_planned: run_ahead(town),
@@ -86,7 +81,7 @@ fn run_ahead(town: Town) -> List<Prediction> {
 }
 
 fn linger(take standing: Town) -> Linger {
-  require standing.speed == 0
+  proved require standing.speed == 0
   claim result.comes_true(old standing)
 
   var unharmed = List<Town>()

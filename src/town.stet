@@ -92,6 +92,12 @@ pub fn Town.schedule_stop(edit self, mine: Size, hours: Size) {
   @mines[mine].schedule(hours)
 }
 
+pub fn Town.halted(self) -> Town {
+  claim identical(result, Town { ..self, speed: 0 })
+
+  Town { ..self, speed: 0 }
+}
+
 // Cancels every stop, and goes to top speed.
 pub fn Town.run_for_it(edit self) {
   @speed = top_speed
