@@ -66,7 +66,7 @@ test "all through a lap, each crew turns home as its safe time runs out" {
   expect shifts > 40
 }
 
-test "crews keep to their safe time in careless play" (seed: u32, moves: List<Move>) {
+fn check_careless_play(seed: u32, moves: [Move]) {
   var town = Town.new(Land.from_seed(seed))
   _ = town.send_crew()
   for move in moves {
@@ -76,4 +76,30 @@ test "crews keep to their safe time in careless play" (seed: u32, moves: List<Mo
       make_move(edit town, move)
     }
   }
+}
+
+test "crews keep to their safe time in careless play" (seed: u32, moves: List<Move>) {
+  check_careless_play(seed, moves)
+}
+
+test "a crew that another's new section sends home is reported, even if it's there in the hour" {
+  moves: List<Move> = [
+    :wait(27),
+    :send_crew,
+    :wait(27),
+    :schedule(10),
+    :wait(7),
+    :send_crew,
+    :wait(37),
+    :set_speed(2),
+    :wait(34),
+    :set_speed(8),
+    :wait(2),
+    :set_speed(10),
+    :wait(32),
+    :send_crew,
+    :wait(40),
+  ]
+
+  check_careless_play(1, moves)
 }
