@@ -131,6 +131,14 @@ spec fn has_watched_sun(before: Town, after: Town) -> Bool {
   }
 }
 
+spec fn reports_turns(before: [Crew], after: [Crew], events: [Event]) -> Bool {
+  before.size == after.size and every number, crew in before {
+    if crew.is_on_shift() and not after[number].is_on_shift() {
+      any event in events { event is :crew_turned(turned) and turned == number }
+    }
+  }
+}
+
 // Returns what's worth telling the player. Once the game has ended, time stands still.
 pub fn Town.pass_hour(edit self) -> List<Event> {
   claim if (old self).outcome() is none { @hour == old @hour + 1 }
@@ -156,6 +164,9 @@ pub fn Town.pass_hour(edit self) -> List<Event> {
       }
     }
   }
+
+  // No shift ends without a report.
+  claim reports_turns(old @crews, @crews, result)
 
   var events = List<Event>()
   if @outcome() is not none { return events }
@@ -229,6 +240,7 @@ fn Town.roll(edit self, edit events: List<Event>) -> Size {
 fn Town.recall_crews(edit self, edit events: List<Event>) {
   claim feats_in(events) == feats_in(old events)
   claim identical(self, Town { ..old self, crews: @crews }) and @crews.size == old @crews.size
+  claim reports_turns(old @crews, @crews, events)
   claim every number, crew in old @crews {
     if crew.safe_hours(@railway, @land.value, @hour, 1) == 0 or not crew.is_on_shift() {
       not @crews[number].is_on_shift()
@@ -247,6 +259,9 @@ fn Town.run_crews(edit self, edit events: List<Event>) {
   claim every number, crew in old @crews {
     if not crew.is_on_shift() { not @crews[number].is_on_shift() }
   }
+
+  claim reports_turns(old @crews, @crews, events)
+    and every event in old events { events.has(event) }
 
   could_pay = @railway.can_pay()
   for number in 0..@crews.size {
