@@ -265,12 +265,11 @@ fn Town.run_crews(edit self, edit events: List<Event>) {
 
   could_pay = @railway.can_pay()
   for number in 0..@crews.size {
-    before = @crews[number].duty
+    before = @crews[number]
     @crews[number].pass_hour(edit @railway, @land.value, @hour)
-    duty = @crews[number].duty
-    if duty == before { continue }
-    if duty is :returning { events.push(:crew_turned(number)) }
-    if duty is :home { events.push(:crew_home(number)) }
+    after = @crews[number]
+    if before.is_on_shift() and not after.is_on_shift() { events.push(:crew_turned(number)) }
+    if before.duty is not :home and after.duty is :home { events.push(:crew_home(number)) }
   }
 
   if could_pay and not @railway.can_pay() and @railway.next_section() is not none {
