@@ -167,6 +167,15 @@ test "a town with no track isn't told to run for a night that comes to it by its
   expect town.sky().is_sun_up() and Forecast.of(town).linger is :until_overheating(_)
 }
 
+test "nor is one with a little track, for which a run would only spoil its double sunrise" {
+  var town = parked(Land.flat(), first_lookout_km(), orbit.first_perihelion - 50)
+  advice = Forecast.of(town).linger
+  expect town.railway.km_ahead() == 1
+  _ = town.pass_hours(290)
+  expect town.double_sunrises == 1 and town.vitals.hull == 10_000
+  expect advice == :until_overheating(290)
+}
+
 test "a town that creeps through the hour of the backward sunset sees no double sunrise" {
   var town = parked(Land.flat(), first_lookout_km(), orbit.first_perihelion), ahead = copy town
   while not ahead.pass_hour().has(:saw(:backward_sunset)) { _ = town.pass_hour() }
