@@ -34,15 +34,13 @@ fn is_in_night(town: Town) -> Bool { Sky { ..town.sky(), skyline: 0.0 }.light() 
 
 // Presses r and gives no more orders. Returns whether that does what NOTES.md says of "then run".
 fn gets_away(take town: Town) -> Bool {
-  if is_in_night(town) or town.outcome() is not none { return false }
-  start = town.km()
+  if town.outcome() is not none { return false }
   for mine in 0..town.mines.size { town.schedule_stop(mine, 0) }
   var hours_of_night = 0
   while hours_of_night <= 24 {
     if not drive(edit town, 10, 1) { return false }
     if town.outcome() is some(:circled) { return true }
     if is_in_night(town) { hours_of_night += 1 } else if hours_of_night > 0 { return false }
-    if hours_of_night > 0 and town.km() == start { return false }
   }
 
   true
@@ -52,7 +50,7 @@ fn gets_away(take town: Town) -> Bool {
 fn linger_by_trial(take town: Town) -> Linger {
   var last_chance: Size? = none
   for hours in 0..16 * 24 {
-    if gets_away(town) { last_chance = hours }
+    if is_in_night(town) { last_chance = none } else if gets_away(town) { last_chance = hours }
     if drive(edit town, 0, 1) { continue }
     if town.vitals.heat < 10_000 { return :until_blackout(hours) }
     return if last_chance is some(wait) { :then_run(wait) } else { :until_overheating(hours) }

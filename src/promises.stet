@@ -53,15 +53,24 @@ spec fn reaches_day_of_night(town: Town) -> Bool {
   }
 }
 
+// For a town that would overheat after standing for `hours`, whether a run after `wait` of them
+// gets it a night that isn't coming to it anyway.
+spec fn is_chance_to_run(standing: Town, wait: Int, hours: Int) -> Bool {
+  ready = town_after(standing, wait) else return false
+  wait <= hours and reaches_day_of_night(running_for_it(ready)) and every hour in wait..=hours {
+    town_after(standing, hour) is some(later) and not later.sky().is_night()
+  }
+}
+
 // What each piece of advice promises a town that stands still.
 spec fn Linger.comes_true(self, standing: Town) -> Bool {
   match self {
     :past_horizon => standing.outcome() is not none or is_unharmed_for(standing, 16 * 24)
     :until_blackout(hours) => is_first_harm(standing, :blackout, hours)
     :until_overheating(hours) => is_first_harm(standing, :overheating, hours)
-    :then_run(hours) => is_unharmed_for(standing, hours)
-      and town_after(standing, hours) is some(later)
-      and reaches_day_of_night(running_for_it(later))
+    :then_run(wait) => any hours: Int {
+      is_first_harm(standing, :overheating, hours) and is_chance_to_run(standing, wait, hours)
+    }
   }
 }
 
