@@ -19,7 +19,8 @@
 6. Every double sunrise is celebrated in the log, once, and nothing else is taken for one.
 7. If I stand for as long as "Linger N, then run" says and then press `r`, the town gets back into
    the night and stays there for 24 hours, or finishes its lap, unharmed and with no more orders.
-   A rim's shadow isn't night. N is the last hour at which that works.
+   A rim's shadow isn't night. N is the last hour at which that works. I'm never told to run if
+   the night would come to the town anyway before it overheats.
 
 ## Other rules
 - The sun is up when its top edge clears the skyline. Power and heat follow how much of the disc

@@ -96,21 +96,37 @@ fn linger(take standing: Town) -> Linger {
     _ = standing.pass_hour()
     harm = standing.harm else continue
     if harm is :blackout { return :until_blackout(hours) }
-    last_chance =
-      unharmed.find_last_where(town => can_escape(town)) else return :until_overheating(hours)
-    return :then_run(last_chance)
+    prove is_first_harm(old standing, :overheating, hours)
+    wait = last_chance_to_run(unharmed) else return :until_overheating(hours)
+    return :then_run(wait)
   }
 
   :past_horizon
 }
 
+// `waiting` is a standing town at each hour until it overheats. Only its last spell of daylight
+// counts, since there's no need to run for a night that's coming anyway.
+fn last_chance_to_run(waiting: [Town]) -> Size? {
+  claim if result is some(wait) {
+    wait < waiting.size
+      and reaches_day_of_night(running_for_it(waiting[wait]))
+      and every hour in wait..waiting.size { not waiting[hour].sky().is_night() }
+  }
+
+  for wait, town in reverse waiting {
+    invariant every hour in wait..waiting.size { not waiting[hour].sky().is_night() }
+
+    if town.sky().is_night() { return none }
+    if can_escape(town) { return wait }
+  }
+
+  none
+}
+
 // Whether a run takes the town back into the night, or to the finish, with no more orders.
 // A crater's shadow doesn't count as an escape, since the sun goes on climbing behind the rim.
-// Nor does being stuck where the night hasn't ended, or where the sun backs down by itself.
 fn can_escape(town: Town) -> Bool {
   claim if result { reaches_day_of_night(running_for_it(town)) }
-
-  if town.sky().is_night() { return false }
 
   var running = running_for_it(town)
   spec start = running
@@ -121,7 +137,7 @@ fn can_escape(town: Town) -> Bool {
     if running.harm is not none { return false }
     prove identical(town_after(start, hours + 1), some(running))
     prove is_unharmed_for(start, hours + 1)
-    if is_sheltered(running) { return running.km() > town.km() and gets_respite(running) }
+    if is_sheltered(running) { return gets_respite(running) }
   }
 
   false
