@@ -40,7 +40,7 @@ fn gets_away(take town: Town) -> Bool {
   while hours_of_night <= 24 {
     if not drive(edit town, 10, 1) { return false }
     if town.outcome() is some(:circled) { return true }
-    if is_in_night(town) { hours_of_night += 1 } else if hours_of_night > 0 { return false }
+    hours_of_night = if is_in_night(town) { hours_of_night + 1 } else { 0 }
   }
 
   true
@@ -133,6 +133,15 @@ test "there's no running from the end of the track, unless crews are laying more
   expect Forecast.of(town).linger is :until_overheating(_)
   for _ in 0..3 { _ = town.send_crew() }
   expect Forecast.of(town).linger is :then_run(_)
+}
+
+test "a run still gets away if the dawn catches up with it while it waits for track" {
+  var town = Town.new(Land.from_seed(7))
+  expect drive(edit town, 4, 76)
+  for _ in 0..2 { _ = town.send_crew() }
+  advice = Forecast.of(town).linger
+  expect drive(edit town, 0, 8) and gets_away(town)
+  expect advice == :then_run(8)
 }
 
 test "deep in the night, the battery sets the limit" {
