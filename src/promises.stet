@@ -68,8 +68,11 @@ spec fn Linger.comes_true(self, standing: Town) -> Bool {
     :past_horizon => standing.outcome() is not none or is_unharmed_for(standing, 16 * 24)
     :until_blackout(hours) => is_first_harm(standing, :blackout, hours)
     :until_overheating(hours) => is_first_harm(standing, :overheating, hours)
+      and every wait in 0..=hours { not is_chance_to_run(standing, wait, hours) }
     :then_run(wait) => any hours: Int {
-      is_first_harm(standing, :overheating, hours) and is_chance_to_run(standing, wait, hours)
+      is_first_harm(standing, :overheating, hours)
+        and is_chance_to_run(standing, wait, hours)
+        and every longer in wait + 1..=hours { not is_chance_to_run(standing, longer, hours) }
     }
   }
 }
