@@ -107,13 +107,24 @@ fn linger(take standing: Town) -> Linger {
 // `waiting` is a standing town at each hour until it overheats. Only its last spell of daylight
 // counts, since there's no need to run for a night that's coming anyway.
 fn last_chance_to_run(waiting: [Town]) -> Size? {
+  proved require every town in waiting { town.outcome() is none }
   claim if result is some(wait) {
     wait < waiting.size
       and reaches_day_of_night(running_for_it(waiting[wait]))
       and every hour in wait..waiting.size { not waiting[hour].sky().is_night() }
   }
 
+  claim every wait in (result else -1) + 1..waiting.size {
+    if reaches_day_of_night(running_for_it(waiting[wait])) {
+      any hour in wait..waiting.size { waiting[hour].sky().is_night() }
+    }
+  }
+
   for wait, town in reverse waiting {
+    invariant every hour in wait..waiting.size {
+      not reaches_day_of_night(running_for_it(waiting[hour]))
+    }
+
     invariant every hour in wait..waiting.size { not waiting[hour].sky().is_night() }
 
     if town.sky().is_night() { return none }
@@ -126,18 +137,25 @@ fn last_chance_to_run(waiting: [Town]) -> Size? {
 // Whether a run takes the town back into the night, or to the finish, with no more orders.
 // A crater's shadow doesn't count as an escape, since the sun goes on climbing behind the rim.
 fn can_escape(town: Town) -> Bool {
-  claim if result { reaches_day_of_night(running_for_it(town)) }
+  proved require town.outcome() is none
+  claim result == reaches_day_of_night(running_for_it(town))
 
   var running = running_for_it(town)
   spec start = running
   for hours in 0..horizon_hours {
     invariant identical(town_after(start, hours), some(running)) and is_unharmed_for(start, hours)
+    invariant hours == 0 or running.harm is none
+    invariant every hour in 1..=hours {
+      town_after(start, hour) is some(later) and not has_day_of_night(later)
+    }
 
     _ = running.pass_hour()
-    if running.harm is not none { return false }
     prove identical(town_after(start, hours + 1), some(running))
+    if running.harm is not none { return false }
     prove is_unharmed_for(start, hours + 1)
-    if is_sheltered(running) { return gets_respite(running) }
+    if is_sheltered(running) and gets_respite(copy running) { return true }
+    prove identical(town_after(running, 0), some(running))
+    prove not has_day_of_night(running)
   }
 
   false
@@ -146,17 +164,19 @@ fn can_escape(town: Town) -> Bool {
 fn is_sheltered(town: Town) -> Bool { town.outcome() is some(:circled) or town.sky().is_night() }
 
 fn gets_respite(take town: Town) -> Bool {
-  proved require is_sheltered(town)
-  claim if result { has_day_of_night(old town) }
+  proved require is_sheltered(town) and town.harm is none and town.vitals.hull > 0
+  claim result == has_day_of_night(old town)
 
   for hours in 0..respite_hours {
     invariant identical(town_after(old town, hours), some(town))
       and is_unharmed_for(old town, hours)
+    invariant town.harm is none
     invariant every hour in 0..=hours {
       town_after(old town, hour) is some(later) and is_sheltered(later)
     }
 
     _ = town.pass_hour()
+    prove identical(town_after(old town, hours + 1), some(town))
     if town.harm is not none or not is_sheltered(town) { return false }
   }
 

@@ -144,8 +144,11 @@ pub fn Town.pass_hour(edit self) -> List<Event> {
   claim if (old self).outcome() is none { @hour == old @hour + 1 }
   claim identical(@land, old @land)
 
-  // Only harm changes the hull.
+  // Only harm changes the hull, and it does one hour's damage.
   claim if @harm is none { @vitals.hull == old @vitals.hull }
+  claim if (old self).outcome() is none and @harm is some(kind) {
+    @vitals.hull == max(old @vitals.hull - kind.damage, 0)
+  }
 
   // The town never backs up or exceeds its set speed, and it's rolling just if it moved.
   claim old @km() <= @km() <= old @km() + @speed
