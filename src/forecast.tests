@@ -7,6 +7,17 @@ fn played(seed: u32, moves: [Move]) -> Town {
   town
 }
 
+fn piloted(seed: u32, hours: Int) -> Town {
+  var town = Town.new(Land.from_seed(seed))
+  for mine in 0..town.mines.size { town.schedule_stop(mine, 1000) }
+  while town.hour < hours and town.outcome() is none {
+    steer(edit town)
+    _ = town.pass_hour()
+  }
+
+  town
+}
+
 // Returns whether the hull came through.
 fn drive(edit town: Town, speed: Int, hours: Int) -> Bool {
   hull = town.vitals.hull
@@ -83,13 +94,7 @@ test "the time to linger is right when a careful pilot turns careless" (
   moves: List<Move>,
 ) {
   set_time_limit(120s)
-  var town = Town.new(Land.from_seed(seed))
-  for mine in 0..town.mines.size { town.schedule_stop(mine, 1000) }
-  while town.hour < careful_hours and town.outcome() is none {
-    steer(edit town)
-    _ = town.pass_hour()
-  }
-
+  var town = piloted(seed, careful_hours)
   for move in moves {
     make_move(edit town, move)
     expect Forecast.of(town).linger == linger_by_trial(town)
@@ -142,6 +147,14 @@ test "a run still gets away if the dawn catches up with it while it waits for tr
   advice = Forecast.of(town).linger
   expect drive(edit town, 0, 8) and gets_away(town)
   expect advice == :then_run(8)
+}
+
+test "the last chance to run is named even if the harm is 16 days away" {
+  var town = piloted(1, 375)
+  advice = Forecast.of(town).linger
+  expect drive(edit town, 0, 381) and gets_away(town)
+  expect drive(edit town, 0, 3) and not gets_away(town)
+  expect advice == :then_run(381)
 }
 
 test "deep in the night, the battery sets the limit" {
