@@ -85,6 +85,26 @@ test "the time to linger is right all the way around the planet" {
   }
 }
 
+fn hours_to_linger(town: Town) -> Int {
+  match linger(town.halted()) {
+    :past_horizon => 16 * 24
+    :until_blackout(hours) | :then_run(hours) | :until_overheating(hours) => hours
+  }
+}
+
+test "a town that has stood for part of its time is never told that it has less than the rest" {
+  set_time_limit(120s)
+  var town = piloted(u32(each(0..3)), 0)
+  while town.outcome() is none {
+    steer(edit town)
+    promised = hours_to_linger(town)
+    var waiting = copy town
+    expect drive(edit waiting, 0, promised / 2)
+    expect hours_to_linger(waiting) >= promised - promised / 2
+    _ = town.pass_hour()
+  }
+}
+
 // Careless play alone seldom lives to see the sun slow down.
 type HourOfLap = Int where 0 <= it <= 176 * 24
 
