@@ -35,7 +35,8 @@
   drive out as work at the railhead. A crew that shows 0 hours turns home at once. One that shows up
   to 3 may too, in an hour when another crew finishes a section.
 - A section is paid for when it's finished, and isn't worked on unless the hold has its price.
-- The forecast looks 16 days ahead. It counts the crews that are out, and none that might be sent.
+- The forecast looks 16 days ahead, and as far as it takes for the time to linger. It counts the
+  crews that are out, and none that might be sent.
 - Each ordinary lode holds more ore than the track to the next one costs.
 - The game starts paused. It drops to the slowest pace when planned harm comes within 36 hours as
   time passes, and at a double sunrise. It waits behind the help, the log and a terminal that's too

@@ -25,10 +25,10 @@ pub data Prediction {
 
 // How long the town can stand where it is. Every count is of hours that do no harm.
 pub type Linger =
-  | past_horizon
   | until_blackout(hours: Size)
   | then_run(hours: Size)  // After that, top speed with no stops still gets it a day of night.
   | until_overheating(hours: Size)  // No run gets it a day of night unharmed.
+  | game_over
 
 pub data Forecast { if_staying: List<Prediction>, as_planned: List<Prediction>, linger: Linger }
 
@@ -80,13 +80,17 @@ fn run_ahead(town: Town) -> List<Prediction> {
   predictions
 }
 
+// This looks past the horizon, since harm that's just beyond it can have a last chance within it.
+// No twilight lasts, so a standing town always comes to harm.
 fn linger(take standing: Town) -> Linger {
   proved require standing.speed == 0
   claim result.comes_true(old standing)
 
+  if standing.outcome() is not none { return :game_over }
+
   var unharmed = List<Town>()
-  while unharmed.size < horizon_hours and standing.outcome() is none {
-    invariant standing.speed == 0 and standing.outcome() == (old standing).outcome()
+  loop {
+    invariant standing.speed == 0 and standing.outcome() is none
     invariant identical(town_after(old standing, unharmed.size), some(standing))
     invariant is_unharmed_for(old standing, unharmed.size)
     invariant every hour, town in unharmed { identical(town_after(old standing, hour), some(town)) }
@@ -100,8 +104,6 @@ fn linger(take standing: Town) -> Linger {
     wait = last_chance_to_run(unharmed) else return :until_overheating(hours)
     return :then_run(wait)
   }
-
-  :past_horizon
 }
 
 // `waiting` is a standing town at each hour until it overheats. Only its last spell of daylight

@@ -59,15 +59,16 @@ fn gets_away(take town: Town) -> Bool {
 
 // The time to linger, found by standing until the hull suffers and trying a run at every hour.
 fn linger_by_trial(take town: Town) -> Linger {
+  if town.outcome() is not none { return :game_over }
+  start = town.hour
   var last_chance: Size? = none
-  for hours in 0..16 * 24 {
+  loop {
+    hours = town.hour - start
     if is_in_night(town) { last_chance = none } else if gets_away(town) { last_chance = hours }
     if drive(edit town, 0, 1) { continue }
     if town.vitals.heat < 10_000 { return :until_blackout(hours) }
     return if last_chance is some(wait) { :then_run(wait) } else { :until_overheating(hours) }
   }
-
-  :past_horizon
 }
 
 test "the town can linger for just as long as it's told" (seed: u32, moves: List<Move>) {
@@ -87,7 +88,7 @@ test "the time to linger is right all the way around the planet" {
 
 fn hours_to_linger(town: Town) -> Int {
   match linger(town.halted()) {
-    :past_horizon => 16 * 24
+    :game_over => panic("the game is under way")
     :until_blackout(hours) | :then_run(hours) | :until_overheating(hours) => hours
   }
 }

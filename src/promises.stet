@@ -65,7 +65,7 @@ spec fn is_chance_to_run(standing: Town, wait: Int, hours: Int) -> Bool {
 // What each piece of advice promises a town that stands still.
 spec fn Linger.comes_true(self, standing: Town) -> Bool {
   match self {
-    :past_horizon => standing.outcome() is not none or is_unharmed_for(standing, 16 * 24)
+    :game_over => standing.outcome() is not none
     :until_blackout(hours) => is_first_harm(standing, :blackout, hours)
     :until_overheating(hours) => is_first_harm(standing, :overheating, hours)
       and every wait in 0..=hours { not is_chance_to_run(standing, wait, hours) }

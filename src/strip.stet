@@ -112,7 +112,7 @@ fn level_cell(level: Level, color: Color, is_harmful: Bool) -> Run {
 fn linger_advice(linger: Linger) -> Run {
   calm = Style { bold: true }
   match linger {
-    :past_horizon => run("Linger {horizon_hours / 24} days or more", calm)
+    :game_over => panic("the strip isn't shown once the game has ended")
     :then_run(0) => run("Run for the dark now! Press r", alarm)
     :then_run(hours) => run("Linger {span(hours)}, then run", if hours < 6 { alarm } else { calm })
     :until_blackout(hours) => run("Linger {span(hours)}, then blackout", calm)

@@ -61,9 +61,9 @@ fn Strip.hours_per_cell(self) -> Int {
 // An hour that was really played, and the town at its end.
 data Hour { town: Town, is_harmful: Bool, is_double_sunrise: Bool }
 
-fn play_out(take town: Town) -> List<Hour> {
+fn play_out(take town: Town, days: Int = 16) -> List<Hour> {
   var hours = List<Hour>()
-  while hours.size < 16 * 24 and town.outcome() is none {
+  while hours.size < days * 24 and town.outcome() is none {
     (hull, double_sunrises) = (town.vitals.hull, town.double_sunrises)
     _ = town.pass_hour()
     hours.push(Hour {
@@ -142,11 +142,12 @@ fn Strip.check_stay(self, take town: Town, linger: Linger) {
     if is_last_chance { "r" } else { mark_for(part) }
   })
 
-  expect @linger == linger_for(hours, linger)
+  expect @linger == linger_for(town, linger)
 }
 
-fn linger_for(hours: [Hour], linger: Linger) -> Text {
-  safe = hours.find_where(hour => hour.is_harmful) else return "Linger 16 days or more"
+fn linger_for(standing: Town, linger: Linger) -> Text {
+  hours = play_out(standing, days: 30)
+  safe = hours.find_where(hour => hour.is_harmful) else panic("no twilight lasts for a month")
   if is_blackout(hours[safe]) { return "Linger {span(safe)}, then blackout" }
   :then_run(wait) = linger else return "Overheats in {span(safe)}, no clean escape"
   if wait == 0 { "Run for the dark now! Press r" } else { "Linger {span(wait)}, then run" }
