@@ -20,6 +20,7 @@ spec fn Prediction.comes_true(self, town: Town, ahead: Int) -> Bool {
   after = town_after(town, ahead + 1) else return false
   @hour == after.hour
     and @km == after.km()
+    and identical(@sky, after.sky())
     and @vitals == after.vitals
     and @activity == after.activity
     and @harm == after.harm
