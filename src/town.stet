@@ -7,7 +7,7 @@ import ./orbit { equator_km }
 import ./railway { Railway }
 import ./sky { Sky }
 import ./sunwatch { Observation, Sighting, Sunwatch }
-import ./vitals { Harm, Vitals }
+import ./vitals { Harm, Vitals, full }
 
 // In km/h. Dawn's own top speed is 6.
 pub const top_speed = 10
@@ -88,6 +88,7 @@ pub fn Town.next_mine(self) -> Size { @mines.partition_point(mine => mine.lode.k
 
 pub fn Town.schedule_stop(edit self, mine: Size, hours: Size) {
   require mine < @mines.size
+  claim identical(self, Town { ..old self, mines: @mines })
 
   @mines[mine].schedule(hours)
 }
@@ -100,6 +101,9 @@ pub fn Town.halted(self) -> Town {
 
 // Cancels every stop, and goes to top speed.
 pub fn Town.run_for_it(edit self) {
+  claim identical(self, Town { ..old self, speed: top_speed, mines: @mines })
+  claim every mine in @mines { mine.stop_hours == 0 }
+
   @speed = top_speed
   for edit mine in @mines { mine.schedule(0) }
 }
@@ -107,6 +111,21 @@ pub fn Town.run_for_it(edit self) {
 // Sends out the first crew that's home, and returns its number.
 pub fn Town.send_crew(edit self) -> Size {
   claim if fails { identical(self, old self) }
+
+  // It takes 6% of the battery and a crew that was home, and changes nothing else.
+  claim if succeeds {
+    identical(self, Town {
+      ..old self,
+      crews: @crews,
+      vitals: Vitals { ..old @vitals, power: @vitals.power },
+    }) and (old @vitals.power - @vitals.power) * 100 == 6 * full
+  }
+
+  claim if succeeds {
+    @crews.size == old @crews.size and every number, crew in old @crews {
+      if number == result { crew.duty is :home } else { @crews[number] == crew }
+    }
+  }
 
   if @railway.next_section() is none { fail Refusal.track_complete }
   number = @crews.find_where(crew => crew.duty is :home) else fail Refusal.no_crew_home
