@@ -1,3 +1,5 @@
+import ./land { Lode, Rim }
+
 fn sun_pixels(altitude: F64, skyline: F64) -> Int {
   var frame = Frame.new((21, 7))
   draw_window(edit frame, Sky { altitude, skyline, radius: 0.68, strength: 1.0 }, 0)
@@ -31,4 +33,42 @@ test "something of the sun shows just when it's up" {
   sky = Sky { altitude: F64(each(-100..100)) / 100.0, skyline: 0.0, radius: 0.865, strength: 1.0 }
   draw_window(edit frame, sky, 0)
   expect frame.text().chars.any(char => char is '▁' | '▄' | '█') == sky.is_sun_up()
+}
+
+data Cell { char: Char, style: Style }
+
+fn side_view_cells(town: Town) -> List<List<Cell>> {
+  var frame = Frame.new((58, 7))
+  draw_side_view(edit frame, town)
+  frame.runs().map(runs => {
+    var cells = List<Cell>()
+    for run in runs {
+      for char in run.text.chars { cells.push(Cell { char, style: run.style }) }
+    }
+
+    cells
+  })
+}
+
+test "the side view puts a lode, a rim, a crew and the light where they are" {
+  var town = Town.new(Land {
+    ..Land.flat(),
+    rims: [Rim { km: 155, meters: 2000 }],
+    lodes: [Lode { name: "Goya", km: 230, tonnes: 45, rate: 10 }],
+  })
+
+  for _ in 0..each(0, 20, 65) { _ = town.pass_hour() }
+  _ = town.send_crew()
+  _ = town.pass_hour()
+
+  // The town's front wheel is in column 13, and a column is 10 km.
+  rows = side_view_cells(town)
+  for (row, char, km) in [(6, '◆', 230), (1, '█', 155), (3, 'A', town.crews[0].km)] {
+    expect rows[row].find_where(cell => cell.char == char) == 13 + km / 10 - town.km() / 10
+  }
+
+  for column, cell in rows[5] {
+    sky = Sky.at(town.land.value, town.km() + 10 * (column - 13), town.hour)
+    expect cell.style.background == blend(dark_rock, lit_rock, 0.08 + sky.visible())
+  }
 }

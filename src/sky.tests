@@ -20,6 +20,21 @@ test "the tallest rim sinks below the horizon before it's forgotten" {
   expect skyline(rims, 95) > 0.0 and skyline(rims, longest_shadow_km) == 0.0
 }
 
+test "a rim stands as high as a line of sight on a globe puts it, and no steeper than from 18 km" {
+  meters = each(500, 1200, 2000)
+  radius = 15_330.0 / (2.0 * pi)
+  peak = radius + F64(meters) / 1000.0
+  for km in 1..150 {
+    turn = F64(max(km, 18)) / radius
+    angle = (peak * turn.cos() - radius).atan2(peak * turn.sin()).to_degrees()
+
+    // On its slope, less of the rim is lost to the curve of the ground.
+    regained = F64(max(18 - km, 0)) / radius / 2.0
+    expected = max(angle + regained.to_degrees(), 0.0)
+    expect (skyline([Rim { km: 0, meters }], km) - expected).abs() < 0.005
+  }
+}
+
 test "a tall rim shows over a nearer low one" {
   far = Rim { km: 0, meters: 2000 }
   expect skyline([far, Rim { km: 20, meters: 500 }], 45) == skyline([far], 45)
