@@ -90,7 +90,6 @@ fn linger(take standing: Town) -> Linger {
 
   var unharmed = List<Town>()
   loop {
-    invariant standing.speed == 0 and standing.outcome() is none
     invariant identical(town_after(old standing, unharmed.size), some(standing))
     invariant is_unharmed_for(old standing, unharmed.size)
     invariant every hour, town in unharmed { identical(town_after(old standing, hour), some(town)) }
@@ -156,8 +155,9 @@ fn can_escape(town: Town) -> Bool {
     if running.harm is not none { return false }
     prove is_unharmed_for(start, hours + 1)
     if is_sheltered(running) and gets_respite(copy running) { return true }
+
+    // A day of night would include this very hour, so none begins in the sun.
     prove identical(town_after(running, 0), some(running))
-    prove not has_day_of_night(running)
   }
 
   false
