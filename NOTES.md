@@ -3,11 +3,17 @@
 ## Open questions
 - The brief gives no ending. Here one lap of the equator wins, and a wrecked hull loses.
 - The brief doesn't say what a double sunrise is for a town that moves. Here the sun has to set on
-  the town while it stands still, and come back once the sun is going forward again. Driving in and
-  out of a shadow doesn't count.
+  the town while it stands still, and come back once the sun is going forward again. So a town that
+  creeps at 1 km/h through the hour of that sunset isn't celebrated, and one that then drives out of
+  a rim's shadow is, days before the sun would have reached it. Should it go by whether the sun
+  would have set and risen in those hours anyway?
 - The brief doesn't say what ends the time to linger. Here it's the last chance of a run that gains
   a whole day of night (rule 7). A run that gains less is called "no clean escape", even if it
-  would put off the harm.
+  would put off the harm, or if another speed or another crew would save the town. Should the strip
+  offer those too?
+- A crew's safe time isn't a countdown, and can fall by a day in one hour as the railhead leaves a
+  shadow. Should it show the hour at which the forecast has the crew turn instead?
+- Ctrl-C ends an unsaved game without asking, as it does most programs. Should it ask, as `q` does?
 
 ## Rules that must always hold
 1. The town is never on unfinished track.
@@ -29,8 +35,9 @@
 - Speed costs more power for each km. On a low battery the town slows, and life support comes first.
 - The town digs whenever it's stopped on a lode, by the schedule or at speed 0. A stop is no longer
   than the ore needs, its hours pass even with no power, and then the town resumes its set speed.
-- A crew has air for 150 hours, and uses it three times as fast when it works in the sun. It waits at
-  the railhead if there's no ore, and goes out again only when it's sent.
+- A crew has air for 150 hours, and uses it three times as fast when it works in the sun. It waits
+  at the railhead if there's no ore, and goes out again only when it's sent. Every crew turns home
+  within an hour of the track's completion.
 - A crew's safe time is for the present railhead and town, so it shifts as they move. It counts the
   drive out as work at the railhead. A crew that shows 0 hours turns home at once. One that shows up
   to 3 may too, in an hour when another crew finishes a section.

@@ -32,7 +32,8 @@ orders. Here the town could wait 31 hours, until the `r`, and its plan ends in a
     On plan ░░░▒░░░░······················!!!!!!!!!!!!!!!!!!!!!!!!!!!!░░
 
 "Then run" means that pressing `r` at that hour takes the town back into the night for a whole day,
-or to the finish, unharmed. If no run would, the strip says "no clean escape".
+or to the finish, unharmed. It never says to run for a night that's coming anyway. If no other run
+would work, the strip says "no clean escape".
 
 ## What's proved
 - **Track.** The town is never on unfinished track, never backs up and never exceeds its set speed.
@@ -43,15 +44,17 @@ or to the finish, unharmed. If no run would, the strip says "no clean escape".
 - **Crews.** A crew's safe time is exactly the hours of work that its spare air covers, in the sun
   and shade that are coming, if the town and the railhead stay where they are. A crew that begins
   an hour with none heads home however they move, and doesn't turn back. Every crew that's out has
-  the air to reach the town, and none ever touches its reserve. That no more air is held back than
-  the drive and the reserve need is only tested.
+  the air to reach the town, and none ever touches its reserve. Only a crew that's home can be sent,
+  for 6% of the battery. That no more air is held back than the drive and the reserve need is only
+  tested.
 - **The forecast.** It's always for the town as it is now, with the latest orders. Every hour of it
   comes true, if you stay or if you give no more orders: the place, the sky, the gauges, any harm
   and any double sunrise. How the strip draws it is only tested.
 - **Lingering.** The town can stand unharmed for as long as the forecast says. If that names a harm,
   it comes in the very next hour. If it says to run, the run gets its day of night, or finishes the
-  lap, unharmed. That it finds the last chance to run whenever there is one is only tested, and so
-  are what counts as night and what `r` does.
+  lap, unharmed. It names the last such chance in the daylight that would overheat the town, and
+  says "no clean escape" only if there's none. A run is top speed with no stops, and is followed for
+  16 days. What counts as night, and that `r` orders the run, are only tested.
 - **Double sunrises.** One is counted just when the sun has set on the town in an hour when it
   didn't move, and next comes up going forward. The log has one celebration for each, one for the
   finish, and no others. Their words are only tested.
@@ -68,7 +71,8 @@ These proofs take the sky as given, and stop short of the screen.
 - The strip's cells, scale and advice match what then happens, in a winning lap and in lost games.
   Of its colors, only the red of the plan's warning is tested.
 - The gauges, the lodes, the crews, the window on the sun, the keys, the pace and the question
-  before quitting. The side view is tested only for its track and its fireworks.
+  before quitting. The side view is tested only for its track, its fireworks, and where it puts
+  lodes, rims, crews and the light.
 - Each lode more than pays for the track to the next.
 - A simple pilot wins on twelve maps, and on one that was tried, no fixed speed does.
 
