@@ -1,19 +1,11 @@
 # Notes
 
 ## Open questions
-- The brief gives no ending. Here one lap of the equator wins, and a wrecked hull loses.
 - The brief doesn't say what a double sunrise is for a town that moves. Here the sun has to set on
   the town while it stands still, and come back once the sun is going forward again. So a town that
   creeps at 1 km/h through the hour of that sunset isn't celebrated, and one that then drives out of
   a rim's shadow is, days before the sun would have reached it. Should it go by whether the sun
   would have set and risen in those hours anyway?
-- The brief doesn't say what ends the time to linger. Here it's the last chance of a run that gains
-  a whole day of night (rule 7). A run that gains less is called "no clean escape", even if it
-  would put off the harm, or if another speed or another crew would save the town. Should the strip
-  offer those too?
-- A crew's safe time isn't a countdown, and can fall by a day in one hour as the railhead leaves a
-  shadow. Should it show the hour at which the forecast has the crew turn instead?
-- Ctrl-C ends an unsaved game without asking, as it does most programs. Should it ask, as `q` does?
 
 ## Rules that must always hold
 1. The town is never on unfinished track.
@@ -29,6 +21,7 @@
    the night would come to the town anyway before it overheats.
 
 ## Other rules
+- One lap of the equator wins, and a wrecked hull loses.
 - The sun is up when its top edge clears the skyline. Power and heat follow how much of the disc
   shows and how near Mercury is to the sun, and a high sun heats more.
 - An hour of overheating costs 2% of the hull, and an hour of blackout 1%. The hull is never mended.
@@ -38,15 +31,18 @@
 - A crew has air for 150 hours, and uses it three times as fast when it works in the sun. It waits
   at the railhead if there's no ore, and goes out again only when it's sent. Every crew turns home
   within an hour of the track's completion.
-- A crew's safe time is for the present railhead and town, so it shifts as they move. It counts the
-  drive out as work at the railhead. A crew that shows 0 hours turns home at once. One that shows up
-  to 3 may too, in an hour when another crew finishes a section.
+- A crew's safe time is for the present railhead and town, so it shifts as they move. It isn't a
+  countdown, and can fall by a day in one hour as the railhead leaves a shadow. It counts the drive
+  out as work at the railhead. A crew that shows 0 hours turns home at once. One that shows up to 3
+  may too, in an hour when another crew finishes a section.
 - A section is paid for when it's finished, and isn't worked on unless the hold has its price.
 - The forecast looks 16 days ahead, and as far as it takes for the time to linger. It counts the
   crews that are out, and none that might be sent.
+- The time to linger considers only `r`. A run that gains less than its day of night is "no clean
+  escape", even if it would put off the harm, or if another speed or crew would save the town.
 - Each ordinary lode holds more ore than the track to the next one costs.
 - The game starts paused. It drops to the slowest pace when planned harm comes within 36 hours as
   time passes, and at a double sunrise. It waits behind the help, the log and a terminal that's too
   small.
 - Nothing is saved, so from a game's first hour until its end, `q` asks before it quits, on a screen
-  of any size. Ctrl-C doesn't ask.
+  of any size. Ctrl-C quits without asking.
