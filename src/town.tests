@@ -106,16 +106,22 @@ test "no crew is sent once the track is complete" {
   expect town.send_crew() fails :track_complete
 }
 
-// A town that's standing at `km` when the clock reads `hour`.
-fn parked(take land: Land, km: Size, hour: Size) -> Town {
+// A town that's standing at `km` when the clock reads `hour`, with at least `track_km` ahead.
+pub fn parked(take land: Land, km: Size, hour: Size, track_km: Size = 0) -> Town {
   var town = Town.new(land)
-  town.railway.add_ore(km)
-  while town.railway.railhead_km() < km { town.railway.work() }
+  town.railway.add_ore(km + track_km)
+  while town.railway.railhead_km() < km + track_km { town.railway.work() }
   town.railway.roll(km)
   town.speed = 0
   town.hour = hour
   town.sunwatch = if town.sky().is_sun_up() { :sun_up } else { :sun_down }
   town
+}
+
+// Passes an hour with the gauges reset, so that the town outlives any weather.
+pub fn pass_sheltered_hour(edit town: Town) -> List<Event> {
+  town.vitals = Vitals {}
+  town.pass_hour()
 }
 
 test "a town that waits at a lookout sees the sun rise twice, unharmed" (
@@ -138,9 +144,8 @@ test "wherever the town stands, it celebrates just if the sun rose there twice" 
   for km in lookout.km - 200..lookout.km + 100 {
     var town = parked(cratered, km, 0), rises = 0, celebrations = 0
     for _ in 0..1000 {
-      town.vitals = Vitals {}  // It has to outlive any weather.
       was_dark = town.sky().light() == 0.0
-      celebrations += town.pass_hour().count(event => event is :saw(:double_sunrise))
+      celebrations += pass_sheltered_hour(edit town).count(event => event is :saw(:double_sunrise))
       if was_dark and town.sky().light() > 0.0 { rises += 1 }
     }
 
