@@ -150,6 +150,17 @@ spec fn has_watched_sun(before: Town, after: Town) -> Bool {
   }
 }
 
+// To a claim, this is none if the call would panic.
+fn is_sun_up_at(land: Land, km: Int, hour: Int) -> Bool? { Sky.at(land, km, hour).is_sun_up() }
+
+// Whether the sun has just come up for a second time on the spot where the town is.
+spec fn is_at_second_sunrise(town: Town) -> Bool {
+  (land, km) = (town.land.value, town.km())
+  is_sun_up_at(land, km, town.hour) == true
+    and is_sun_up_at(land, km, town.hour - 1) == false
+    and any hour in town.hour - 16 * 24..town.hour { is_sun_up_at(land, km, hour) == true }
+}
+
 spec fn reports_turns(before: [Crew], after: [Crew], events: [Event]) -> Bool {
   before.size == after.size and every number, crew in before {
     if crew.is_on_shift() and not after[number].is_on_shift() {
@@ -177,6 +188,9 @@ pub fn Town.pass_hour(edit self) -> List<Event> {
   claim if (old self).outcome() is none { has_watched_sun(old self, self) }
   claim feats_in(result) == @feats() - (old self).feats()
   claim result.has(:saw(:double_sunrise)) == (@double_sunrises > old @double_sunrises)
+
+  // However the town got there, it celebrates only where the sun really rises twice.
+  claim if @double_sunrises != old @double_sunrises { is_at_second_sunrise(self) }
 
   // A crew that shows no safe time turns home, however the town and the railhead then move.
   claim if (old self).outcome() is none {
