@@ -1,11 +1,7 @@
 # Notes
 
 ## Open questions
-- The brief doesn't say what a double sunrise is for a town that moves. Here the sun has to set on
-  the town while it stands still, and come back once the sun is going forward again. So a town that
-  creeps at 1 km/h through the hour of that sunset isn't celebrated, and one that then drives out of
-  a rim's shadow is, days before the sun would have reached it. Should it go by whether the sun
-  would have set and risen in those hours anyway?
+None.
 
 ## Rules that must always hold
 1. The town is never on unfinished track.
@@ -14,16 +10,28 @@
 4. The forecast comes true: the sun that it shows is the sun that I get, and I can linger for as
    long as it says.
 5. The sun moves as Mercury's spin and orbit make it move, backing up only around perihelion.
-6. Every double sunrise is celebrated in the log, once, and nothing else is taken for one.
+6. Every double sunrise is celebrated in the log, once, and nothing else is taken for one. The log
+   celebrates only where the sun really rises for a second time, and at most once for each time
+   that it backs up.
 7. If I stand for as long as "Linger N, then run" says and then press `r`, the town gets back into
    the night and stays there for 24 hours, or finishes its lap, unharmed and with no more orders.
    A rim's shadow isn't night. N is the last hour at which that works. I'm never told to run if
    the night would come to the town anyway before it overheats.
+8. If the log says "Wait for it..." and I stand there, I get a double sunrise, so long as the town
+   survives.
 
 ## Other rules
 - One lap of the equator wins, and a wrecked hull loses.
 - The sun is up when its top edge clears the skyline. Power and heat follow how much of the disc
   shows and how near Mercury is to the sun, and a high sun heats more.
+- A double sunrise goes by the spot where the town ends the hour, however it got there. It's counted
+  just when all of these hold, and any other sunrise is a plain one:
+  - The sun comes up on the town in that hour.
+  - On that spot, the sun was down an hour before.
+  - On that spot, it had already been up, within the last 16 days.
+  - The town hasn't yet had a double sunrise from this backing up of the sun.
+- When the sun sets on the town and the last two of those hold, the log says "Wait for it...". At
+  any other sunset it says that a rim hides the sun, or else that we have outrun it.
 - An hour of overheating costs 2% of the hull, and an hour of blackout 1%. The hull is never mended.
 - Speed costs more power for each km. On a low battery the town slows, and life support comes first.
 - The town digs whenever it's stopped on a lode, by the schedule or at speed 0. A stop is no longer

@@ -55,9 +55,12 @@ would work, the strip says "no clean escape".
   lap, unharmed. It names the last such chance in the daylight that would overheat the town, and
   says "no clean escape" only if there's none. A run is top speed with no stops, and is followed for
   16 days. What counts as night, and that `r` orders the run, are only tested.
-- **Double sunrises.** One is counted just when the sun has set on the town in an hour when it
-  didn't move, and next comes up going forward. The log has one celebration for each, one for the
-  finish, and no others. Their words are only tested.
+- **Double sunrises.** One is counted just when the sun comes up on the town, on a spot where it was
+  down an hour before and had been up in the last 16 days, unless the town's latest one came around
+  the same perihelion. A sunset is reported as a backward one just when the spot had had the sun in
+  those days, with the same exception. The log has one celebration for each double sunrise, one for
+  the finish, and no others. Its words are only tested, and so is that a town that's told to "Wait
+  for it..." gets its double sunrise by standing.
 - **The hull.** An hour of overheating costs 2% of it, one of blackout 1%, and any other nothing.
 
 These proofs take the sky as given, and stop short of the screen.

@@ -71,3 +71,10 @@ pub fn sun_at(hour: Int) -> Sun {
 pub fn dawn_speed(hour: Int) -> F64 { (sun_at(hour).dawn - sun_at(hour - 1).dawn) * km_per_degree }
 
 pub fn is_backing_up(hour: Int) -> Bool { dawn_speed(hour) < 0.0 }
+
+// The sun backs up once around each perihelion. The game's first is number 0.
+pub fn nearest_perihelion(hour: Size) -> Int {
+  claim -year_hours / 2 <= hour - (first_perihelion + result * year_hours) < year_hours / 2
+
+  (hour - first_perihelion + year_hours / 2).floor_div(year_hours)
+}

@@ -9,10 +9,37 @@ pub data Sky { altitude: F64, skyline: F64, radius: F64, strength: F64 }
 // A rim is a ridge and not a wall, so it looks no steeper from closer than this.
 const rim_slope_km = 18
 
-pub fn Sky.at(land: Land, km: Int, hour: Int) -> Sky {
+pub fn Sky.at(land: Land, km: Int, hour: Int) -> Sky { Sky.over(skyline(land.rims, km), km, hour) }
+
+fn Sky.over(rims_angle: F64, km: Int, hour: Int) -> Sky {
   sun = orbit.sun_at(hour)
   altitude = sun.dawn - F64(km) / km_per_degree
-  Sky { altitude, skyline: skyline(land.rims, km), radius: sun.radius, strength: sun.strength }
+  Sky { altitude, skyline: rims_angle, radius: sun.radius, strength: sun.strength }
+}
+
+// This is for claims, to which it's none if the call would panic.
+pub fn is_sun_up_at(land: Land, km: Int, hour: Int) -> Bool? { Sky.at(land, km, hour).is_sun_up() }
+
+// Whether the sun was up at `km` in any of this many hours before `now`. The forecast asks this at
+// every sunrise and sunset of every run that it tries, so the skyline is worked out just once.
+pub fn was_sun_up_within(hours: Size, land: Land, km: Size, now: Size) -> Bool {
+  claim if result {
+    any hour in now - hours..now { is_sun_up_at(land, km, hour) == true }
+  }
+
+  claim if not result {
+    every hour in now - hours..now { is_sun_up_at(land, km, hour) == false }
+  }
+
+  rims_angle = skyline(land.rims, km)
+  for hour in now - hours..now {
+    invariant every earlier in now - hours..hour { is_sun_up_at(land, km, earlier) == false }
+
+    prove is_sun_up_at(land, km, hour) == Sky.over(rims_angle, km, hour).is_sun_up()
+    if Sky.over(rims_angle, km, hour).is_sun_up() { return true }
+  }
+
+  false
 }
 
 fn skyline(rims: [Rim], km: Int) -> F64 {

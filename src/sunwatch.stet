@@ -1,27 +1,33 @@
-// Tells sunrises, sunsets and double sunrises apart, from what the town sees each hour.
+// Tells sunrises, sunsets and double sunrises apart. It goes by what the sun has done on the spot
+// where the town ends each hour, however the town got there.
+import ./land { Land }
+import ./orbit
+import ./sky { was_sun_up_within }
 
 pub type Sighting = sunrise | sunset | backward_sunset | double_sunrise
 
-pub type Sunwatch =
-  | sun_up
-  | sun_down
-  | sun_backed_down  // It set by its own motion, and not because the town drove into the dark.
+// This is longer than any night between two sunrises, so a town that waits is never let down.
+const memory_hours = 16 * 24
 
-pub data Observation { is_sun_up: Bool, is_sun_backing_up: Bool, has_town_moved: Bool }
+pub data Sunwatch {
+  // Whether it was up on the town at the end of its latest hour.
+  is_sun_up: Bool = true,
+  // The number of the perihelion that gave the town its latest double sunrise.
+  celebrated: Int? = none,
+}
 
-pub fn Sunwatch.observe(edit self, seen: Observation) -> Sighting? {
-  if seen.is_sun_up == (self is :sun_up) { return none }
+// `is_sun_up` is for the town, which is at `km` when the clock reads `hour`.
+pub fn Sunwatch.observe(edit self, is_sun_up: Bool, land: Land, km: Size, hour: Size) -> Sighting? {
+  if is_sun_up == @is_sun_up { return none }
+  @is_sun_up = is_sun_up
 
-  if seen.is_sun_up {
-    // While the sun is still backing up, it can only reappear because the town left a shadow.
-    is_double = self is :sun_backed_down and not seen.is_sun_backing_up
-    self = :sun_up
-    if is_double { :double_sunrise } else { :sunrise }
-  } else if seen.has_town_moved {
-    self = :sun_down
-    :sunset
-  } else {
-    self = :sun_backed_down
-    :backward_sunset
+  perihelion = orbit.nearest_perihelion(hour)
+  is_second_due = @celebrated != perihelion and was_sun_up_within(memory_hours, land, km, hour)
+  if not is_sun_up {
+    return if is_second_due { :backward_sunset } else { :sunset }
   }
+
+  if not is_second_due or was_sun_up_within(1, land, km, hour) { return :sunrise }
+  @celebrated = perihelion
+  :double_sunrise
 }

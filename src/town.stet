@@ -5,8 +5,8 @@ import ./land { Land }
 import ./mine { Mine, drill_power }
 import ./orbit { equator_km }
 import ./railway { Railway }
-import ./sky { Sky }
-import ./sunwatch { Observation, Sighting, Sunwatch }
+import ./sky { Sky, is_sun_up_at }
+import ./sunwatch { Sighting, Sunwatch }
 import ./vitals { Harm, Vitals, full }
 
 // In km/h. Dawn's own top speed is 6.
@@ -53,7 +53,7 @@ pub type Town {
   pub readonly activity: Activity = :standing,
   // What harmed the town in its latest hour.
   pub readonly harm: Harm? = none,
-  sunwatch: Sunwatch = :sun_up,
+  sunwatch: Sunwatch = Sunwatch {},
   pub readonly double_sunrises: Size = 0,
   pub speed: Speed = 4,
 }
@@ -135,30 +135,37 @@ pub fn Town.send_crew(edit self) -> Size {
   number
 }
 
-// What makes a double sunrise, for a town before and after an hour: the sun sets on it in an hour
-// when it doesn't move, and is going forward when it next comes up.
-spec fn has_watched_sun(before: Town, after: Town) -> Bool {
-  counted = after.double_sunrises - before.double_sunrises
-  if after.sky().is_sun_up() {
-    is_double = before.sunwatch is :sun_backed_down and not orbit.is_backing_up(after.hour)
-    after.sunwatch is :sun_up and counted == if is_double { 1 } else { 0 }
-  } else if before.sunwatch is :sun_up {
-    counted == 0
-      and after.sunwatch == if after.km() == before.km() { :sun_backed_down } else { :sun_down }
-  } else {
-    counted == 0 and after.sunwatch == before.sunwatch
+// Whether the sun had been up in the last 16 days on the spot where the town is.
+spec fn has_had_sun(town: Town) -> Bool {
+  any hour in town.hour - 16 * 24..town.hour {
+    is_sun_up_at(town.land.value, town.km(), hour) == true
   }
 }
 
-// To a claim, this is none if the call would panic.
-fn is_sun_up_at(land: Land, km: Int, hour: Int) -> Bool? { Sky.at(land, km, hour).is_sun_up() }
-
 // Whether the sun has just come up for a second time on the spot where the town is.
 spec fn is_at_second_sunrise(town: Town) -> Bool {
-  (land, km) = (town.land.value, town.km())
-  is_sun_up_at(land, km, town.hour) == true
-    and is_sun_up_at(land, km, town.hour - 1) == false
-    and any hour in town.hour - 16 * 24..town.hour { is_sun_up_at(land, km, hour) == true }
+  is_sun_up_at(town.land.value, town.km(), town.hour) == true
+    and is_sun_up_at(town.land.value, town.km(), town.hour - 1) == false
+    and has_had_sun(town)
+}
+
+// What makes a double sunrise, and the sunset that promises one, for a town before and after an
+// hour.
+spec fn has_watched_sun(before: Town, after: Town, events: [Event]) -> Bool {
+  (was_up, is_up) = (before.sunwatch.is_sun_up, after.sky().is_sun_up())
+  perihelion = orbit.nearest_perihelion(after.hour)
+  has_celebrated = before.sunwatch.celebrated == perihelion
+  is_double = not was_up and is_at_second_sunrise(after) and not has_celebrated
+  is_promised = was_up and not is_up and has_had_sun(after) and not has_celebrated
+  after.double_sunrises - before.double_sunrises == (if is_double { 1 } else { 0 })
+    and events.has(:saw(:backward_sunset)) == is_promised
+    and after.sunwatch.is_sun_up == is_up
+    and after.sunwatch.celebrated
+      == if is_double { some(perihelion) } else { before.sunwatch.celebrated }
+}
+
+spec fn has_no_sighting(events: [Event]) -> Bool {
+  every event in events { event is not :saw(_) }
 }
 
 spec fn reports_turns(before: [Crew], after: [Crew], events: [Event]) -> Bool {
@@ -185,7 +192,7 @@ pub fn Town.pass_hour(edit self) -> List<Event> {
   claim if (old self).outcome() is none { (@activity is :rolling) == (@km() != old @km()) }
 
   // Each double sunrise is counted and reported once, and so is the end of the lap.
-  claim if (old self).outcome() is none { has_watched_sun(old self, self) }
+  claim if (old self).outcome() is none { has_watched_sun(old self, self, result) }
   claim feats_in(result) == @feats() - (old self).feats()
   claim result.has(:saw(:double_sunrise)) == (@double_sunrises > old @double_sunrises)
 
@@ -275,6 +282,7 @@ fn Town.roll(edit self, edit events: List<Event>) -> Size {
 // This comes before anything moves, so that each crew goes by the safe time that the player saw.
 fn Town.recall_crews(edit self, edit events: List<Event>) {
   claim feats_in(events) == feats_in(old events)
+  claim if has_no_sighting(old events) { has_no_sighting(events) }
   claim identical(self, Town { ..old self, crews: @crews }) and @crews.size == old @crews.size
   claim reports_turns(old @crews, @crews, events)
   claim every number, crew in old @crews {
@@ -291,6 +299,7 @@ fn Town.recall_crews(edit self, edit events: List<Event>) {
 
 fn Town.run_crews(edit self, edit events: List<Event>) {
   claim feats_in(events) == feats_in(old events)
+  claim if has_no_sighting(old events) { has_no_sighting(events) }
   claim @crews.size == old @crews.size
   claim every number, crew in old @crews {
     if not crew.is_on_shift() { not @crews[number].is_on_shift() }
@@ -314,18 +323,18 @@ fn Town.run_crews(edit self, edit events: List<Event>) {
 }
 
 fn Town.watch_sun(edit self, sky: Sky, edit events: List<Event>) {
+  proved require identical(sky, @sky()) and has_no_sighting(events)
+  claim has_watched_sun(old self, self, events)
+  claim identical(self, Town { ..old self, sunwatch: @sunwatch, double_sunrises: @double_sunrises })
+  claim feats_in(events) - feats_in(old events) == @double_sunrises - old @double_sunrises
+  claim events.has(:saw(:double_sunrise)) == (@double_sunrises > old @double_sunrises)
+
   is_sun_backing_up = orbit.is_backing_up(@hour)
   if is_sun_backing_up != orbit.is_backing_up(@hour - 1) {
     events.push(if is_sun_backing_up { :sun_reversed } else { :sun_resumed })
   }
 
-  seen = Observation {
-    is_sun_up: sky.is_sun_up(),
-    is_sun_backing_up,
-    has_town_moved: @activity is :rolling,
-  }
-
-  sighting = @sunwatch.observe(seen) else return
+  sighting = @sunwatch.observe(sky.is_sun_up(), @land.value, @km(), @hour) else return
   if sighting is :double_sunrise { @double_sunrises += 1 }
   events.push(:saw(sighting))
 }

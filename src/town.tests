@@ -114,7 +114,7 @@ pub fn parked(take land: Land, km: Size, hour: Size, track_km: Size = 0) -> Town
   town.railway.roll(km)
   town.speed = 0
   town.hour = hour
-  town.sunwatch = if town.sky().is_sun_up() { :sun_up } else { :sun_down }
+  town.sunwatch.is_sun_up = town.sky().is_sun_up()
   town
 }
 
@@ -181,11 +181,11 @@ test "nor is one with a little track, for which a run would only spoil its doubl
   expect advice == :until_overheating(290)
 }
 
-test "a town that creeps through the hour of the backward sunset sees no double sunrise" {
+test "a town that creeps through the hour of the backward sunset still sees a double sunrise" {
   var town = parked(Land.flat(), first_lookout_km(), orbit.first_perihelion), ahead = copy town
   while not ahead.pass_hour().has(:saw(:backward_sunset)) { _ = town.pass_hour() }
   town.speed = 1
-  expect town.pass_hour() == [:saw(:sunset)]
+  expect town.pass_hour() == [:saw(:backward_sunset)]
   town.speed = 0
-  expect town.pass_hours(170) == [:sun_resumed, :saw(:sunrise)] and town.double_sunrises == 0
+  expect town.pass_hours(170) == [:sun_resumed, :saw(:double_sunrise)] and town.double_sunrises == 1
 }
