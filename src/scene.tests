@@ -1,4 +1,5 @@
 import ./land { Lode, Rim }
+import ./town { parked }
 
 fn sun_pixels(altitude: F64, skyline: F64) -> Int {
   var frame = Frame.new((21, 7))
@@ -71,4 +72,29 @@ test "the side view puts a lode, a rim, a crew and the light where they are" {
     sky = Sky.at(town.land.value, town.km() + 10 * (column - 13), town.hour)
     expect cell.style.background == blend(dark_rock, lit_rock, 0.08 + sky.visible())
   }
+}
+
+// The columns in which a rim peaks, ahead of the town.
+fn peaks(rows: [List<Cell>]) -> List<Int> {
+  heights = List.filled_by(rows[0].size, column => {
+    rows[..4].sum(row => eighths.find("{row[column].char}") else 0)
+  })
+
+  var columns = List<Int>()
+  for column in 15..heights.size - 1 {
+    if heights[column] > max(heights[column - 1], heights[column + 1]) { columns.push(column) }
+  }
+
+  columns
+}
+
+fn text_of(cells: [Cell]) -> Text { cells.map(cell => "{cell.char}").join("") }
+
+test "near the finish, the side view shows the first crater's rims and the first lode" {
+  rows = side_view_cells(parked(Land.from_seed(2), 15_291, 4200))
+
+  // The starting point is in column 17, four sections ahead of the town.
+  expect peaks(rows) == [17 + 175 / 10, 17 + 285 / 10]
+  expect text_of(rows[5][17 + 17..=17 + 28]) == " " + "░".repeat(10) + " "
+  expect text_of(rows[6][17 + 126 / 10..]).starts_with("◆ Chopin")
 }
