@@ -38,8 +38,9 @@ test "something of the sun shows just when it's up" {
 
 data Cell { char: Char, style: Style }
 
-fn side_view_cells(town: Town) -> List<List<Cell>> {
-  var frame = Frame.new((58, 7))
+// A terminal of 80 by 24 leaves the side view 58 by 7.
+fn side_view_cells(town: Town, columns: Size = 58) -> List<List<Cell>> {
+  var frame = Frame.new((columns, 7))
   draw_side_view(edit frame, town)
   frame.runs().map(runs => {
     var cells = List<Cell>()
@@ -97,4 +98,51 @@ test "near the finish, the side view shows the first crater's rims and the first
   expect peaks(rows) == [17 + 175 / 10, 17 + 285 / 10]
   expect text_of(rows[5][17 + 17..=17 + 28]) == " " + "░".repeat(10) + " "
   expect text_of(rows[6][17 + 126 / 10..]).starts_with("◆ Chopin")
+}
+
+// The sky at a place that may be beyond either end of the lap, found one rim at a time.
+fn sky_on_globe(land: Land, km: Int, hour: Int) -> Sky {
+  var skyline = 0.0
+  for rim in land.rims {
+    alone = Land { sections: [], rims: [Rim { ..rim, km: 0 }], lodes: [] }
+    skyline = max(skyline, Sky.at(alone, (km - rim.km).floor_mod(15_330), hour).skyline)
+  }
+
+  Sky { ..Sky.at(land, km, hour), skyline }
+}
+
+// Shadows only show near the dawn, so the clock is set to when that reaches `dawn_km`.
+fn check_side_view(land: Land, town_km: Size, dawn_km: Int, columns: Size) {
+  var hour = 0
+  while orbit.sun_at(hour).dawn * orbit.km_per_degree < F64(dawn_km) { hour += 1 }
+  rows = side_view_cells(parked(land, town_km, hour), columns)
+  for column in 0..columns {
+    km = town_km + 10 * (column - 13)
+    section = km.floor_mod(15_330) / 10
+    is_ridge = any near in section - 2..=section + 2 { land.sections[near.floor_mod(1533)] is :rim }
+    is_behind_town = 6 <= column <= 13
+    if not is_behind_town { expect (rows[3][column].char is '▁'..='█') == is_ridge }
+    expect (rows[5][column].char == '░') == (land.sections[section] is :floor)
+    expect (rows[6][column].char is '◆' | '★') == land.lodes.any(lode => lode.km / 10 == section)
+    expect rows[5][column].style.background
+      == blend(dark_rock, lit_rock, 0.08 + sky_on_globe(land, km, hour).visible())
+  }
+}
+
+type KmOfLap = Int where 0 <= it <= 15_330
+
+test "the side view shows the ground that's there, from anywhere on any map" (
+  seed: u32,
+  km: KmOfLap,
+  dawn_ahead: u8,
+  more_columns: u8,
+) {
+  check_side_view(Land.from_seed(seed), km, km + 2 * Int(dawn_ahead), 58 + Int(more_columns))
+}
+
+test "so it does beyond both ends of the lap, even on a screen that's wider than the planet" {
+  land = Land.from_seed(u32(each(0..40)))
+  check_side_view(land, 0, 0, 58)
+  check_side_view(land, 15_329, 15_330 + land.rims[0].km + 60, 58)
+  check_side_view(land, 15_000, 15_000, 2000)
 }
