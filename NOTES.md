@@ -49,6 +49,7 @@ None.
 - The time to linger considers only `r`. A run that gains less than its day of night is "no clean
   escape", even if it would put off the harm, or if another speed or crew would save the town.
 - Each ordinary lode holds more ore than the track to the next one costs.
+- Beyond either end of the lap, the side view shows the rims, shadows and lodes that are there.
 - The game starts paused. It drops to the slowest pace when planned harm comes within 36 hours as
   time passes, and at a double sunrise. It waits behind the help, the log and a terminal that's too
   small.

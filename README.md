@@ -75,7 +75,7 @@ These proofs take the sky as given, and stop short of the screen.
   Of its colors, only the red of the plan's warning is tested.
 - The gauges, the lodes, the crews, the window on the sun, the keys, the pace and the question
   before quitting. The side view is tested only for its track, its fireworks, and where it puts
-  lodes, rims, crews and the light.
+  lodes, rims, floors, crews and the light, on the lap and beyond both of its ends.
 - Each lode more than pays for the track to the next.
 - A simple pilot wins on twelve maps, and on one that was tried, no fixed speed does.
 

@@ -20,7 +20,7 @@ pub data Rim { km: Size, meters: Int }
 pub data Lode { name: Text, km: Int, tonnes: Size, rate: Rate, is_lookout: Bool = false }
 pub type Rate = Size where it >= 1
 
-// The rims and the lodes are in order from east to west.
+// The rims and the lodes are in order from east to west. No rim or shadow crosses the finish line.
 pub data Land { sections: List<Ground>, rims: List<Rim>, lodes: List<Lode> }
 
 const tallest_rim_meters = 2000

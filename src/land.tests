@@ -27,3 +27,7 @@ test "rims are in order, and none shades a lookout" (seed: u32) {
     expect not land.rims.any(rim => 0 <= lode.km - rim.km <= 100)
   }
 }
+
+test "no rim shades the finish line" (seed: u32) {
+  expect Land.from_seed(seed).rims.all(rim => equator_km - rim.km > 100)
+}

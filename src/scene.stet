@@ -139,11 +139,15 @@ fn draw_side_view(edit frame: Frame, town: Town) {
     ground: blend(dark_rock, lit_rock, 0.08 + sky.visible()),
   })
 
+  // Past the last section lie the first ones again, and before the first lie the last.
   for column, sky in skies {
-    draw_section(edit frame, backdrops, column, first_section + column, sky, town)
+    section = (first_section + column).floor_mod(section_count)
+    draw_section(edit frame, backdrops, column, section, sky, town)
   }
 
-  draw_mines(edit frame, backdrops, first_section, town)
+  for lap in -1..=(first_section + frame.columns) / section_count {
+    draw_mines(edit frame, backdrops, first_section - lap * section_count, town)
+  }
 
   for number, crew in town.crews {
     if crew.duty is :home { continue }
@@ -173,7 +177,7 @@ fn draw_section(
   edit frame: Frame,
   backdrops: [Backdrop],
   column: Int,
-  section: Int,
+  section: Size,
   sky: Sky,
   town: Town,
 ) {
@@ -196,15 +200,14 @@ fn draw_section(
     }
   }
 
-  // Past the last section lie the first ones again.
-  is_finished = section.floor_mod(section_count) < town.railway.finished
+  is_finished = section < town.railway.finished
   background = if ridge > 0 { rock } else { backdrops[column].sky }
   frame.put(column, frame.rows - 3, if is_finished { "═" } else { " " }, Style {
     color: color(steel),
     background,
   })
 
-  is_floor = town.land.sections[section.floor_mod(section_count)] is :floor
+  is_floor = town.land.sections[section] is :floor
   paint(edit frame, backdrops, column, -1, if is_floor { "░" } else { " " }, color(space))
   paint(edit frame, backdrops, column, -2, " ", color(space))
 }

@@ -1,7 +1,7 @@
 // The eastern sky from a place on the track: how much of the sun clears the crater rims.
 import math { pi }
 import ./land { Land, Rim, longest_shadow_km }
-import ./orbit { km_per_degree }
+import ./orbit { equator_km, km_per_degree }
 
 // The angles are in degrees. `altitude`, of the sun's center, and `skyline` are above level.
 pub data Sky { altitude: F64, skyline: F64, radius: F64, strength: F64 }
@@ -42,7 +42,9 @@ pub fn was_sun_up_within(hours: Size, land: Land, km: Size, now: Size) -> Bool {
   false
 }
 
-fn skyline(rims: [Rim], km: Int) -> F64 {
+// The place may be beyond either end of the lap, where the same ground comes around again.
+fn skyline(rims: [Rim], place_km: Int) -> F64 {
+  km = place_km.floor_mod(equator_km)
   var highest = 0.0
   for rim in reverse rims[..rims.partition_point(each => each.km < km)] {
     distance = km - rim.km
