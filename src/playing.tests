@@ -53,13 +53,17 @@ pub fn app_with_every_stop(seed: u32) -> App {
   app
 }
 
-// Gives the same pilot's orders as a player would, and passes an hour.
-pub fn play_hour(edit app: App) {
+// Gives the same pilot's orders as a player would.
+pub fn give_orders(edit app: App) {
   var wanted = copy app.town
   steer(edit wanted)
   if wanted.crews != app.town.crews { app.send_crew() }
   if wanted.speed != app.town.speed { app.change_speed(wanted.speed - app.town.speed) }
   if wanted.mines != app.town.mines { app.toggle_stop() }
+}
+
+pub fn play_hour(edit app: App) {
+  give_orders(edit app)
   app.pass_hour()
 }
 

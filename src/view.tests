@@ -217,3 +217,28 @@ test "the screen shows the town as it is, all through a winning lap" {
   ending = player.press("")
   expect ending.contains("You have circled Mercury!") and ending.contains("2 double sunrises")
 }
+
+fn on_map_20() -> Player {
+  var player = Player { app: App.new(20), session: ui.Session.new((80, 24)) }
+  _ = player.press("\r")
+  player
+}
+
+test "the log names each of two crews as it turns, and as it gets home" {
+  var player = on_map_20()
+  words = words_of(player.press("cc" + ".".repeat(6 * 24 + 1) + "l"))
+  for name in ["Ada", "Bepi"] {
+    expect words.contains("Day 6 23:00 {name}'s crew turns for home.")
+    expect words.contains("Day 7 01:00 {name}'s crew is home, and ready to go again.")
+  }
+}
+
+test "the log names the harm that has come" {
+  (order, hour, time, warning) = each(
+    ("s", 28, "Day 2 04:00", "Overheating! The hull is warping. Get into the dark."),
+    ("r", 43, "Day 2 19:00", "Blackout! The hull is freezing. We need the sun."),
+  )
+
+  var player = on_map_20()
+  expect words_of(player.press(order + "cc" + ".".repeat(hour))).contains("{time} {warning}")
+}
