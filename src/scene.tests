@@ -1,4 +1,5 @@
 import ./land { Lode, Rim }
+import ./reading { Cell, cells_of, text_of }
 import ./town { parked }
 
 fn sun_pixels(altitude: F64, skyline: F64) -> Int {
@@ -36,20 +37,11 @@ test "something of the sun shows just when it's up" {
   expect frame.text().chars.any(char => char is '▁' | '▄' | '█') == sky.is_sun_up()
 }
 
-data Cell { char: Char, style: Style }
-
 // A terminal of 80 by 24 leaves the side view 58 by 7.
 fn side_view_cells(town: Town, columns: Size = 58) -> List<List<Cell>> {
   var frame = Frame.new((columns, 7))
   draw_side_view(edit frame, town)
-  frame.runs().map(runs => {
-    var cells = List<Cell>()
-    for run in runs {
-      for char in run.text.chars { cells.push(Cell { char, style: run.style }) }
-    }
-
-    cells
-  })
+  cells_of(frame)
 }
 
 test "the side view puts a lode, a rim, a crew and the light where they are" {
@@ -88,8 +80,6 @@ fn peaks(rows: [List<Cell>]) -> List<Int> {
 
   columns
 }
-
-fn text_of(cells: [Cell]) -> Text { cells.map(cell => "{cell.char}").join("") }
 
 test "near the finish, the side view shows the first crater's rims and the first lode" {
   rows = side_view_cells(parked(Land.from_seed(2), 15_291, 4200))

@@ -1,11 +1,13 @@
 // These tests read the strip as a player would, and compare it with what then happens to the town.
 import ./playing { app_at_lookout, app_with_every_stop, play_hour }
+import ./reading { is_red }
 import ./town { Town }
 
 // The rows have no titles, so each character is a cell.
 data Strip {
   width: Int,
   linger: Text,
+  is_linger_red: Bool,
   plan: Text,
   is_plan_red: Bool,
   if_stay: Text,
@@ -24,8 +26,9 @@ fn Strip.of(app: App, columns: Size = 80) -> Strip {
   Strip {
     width: columns - 8,
     linger: linger.trim(),
+    is_linger_red: is_red(screen, linger.trim()),
     plan,
-    is_plan_red: screen.runs()[0].any(part => part.text.contains("Plan:") and part.style == alarm),
+    is_plan_red: is_red(screen, "Plan: {plan.trim()}"),
     if_stay: cells_after("If stay ", if_stay),
     on_plan: cells_after("On plan ", on_plan),
     power: cells_after("  power ", power),
@@ -143,6 +146,7 @@ fn Strip.check_stay(self, take town: Town, linger: Linger) {
   })
 
   expect @linger == linger_for(town, linger)
+  expect @is_linger_red == (linger is :then_run(0..=5) | :until_overheating(_))
 }
 
 fn linger_for(standing: Town, linger: Linger) -> Text {

@@ -118,6 +118,8 @@ pub fn parked(take land: Land, km: Size, hour: Size, track_km: Size = 0) -> Town
   town
 }
 
+pub fn with_vitals(vitals: Vitals) -> Town { Town { ..Town.new(Land.flat()), vitals } }
+
 // Passes an hour with the gauges reset, so that the town outlives any weather.
 pub fn pass_sheltered_hour(edit town: Town) -> List<Event> {
   town.vitals = Vitals {}

@@ -1,6 +1,8 @@
 // A Session runs the view with no terminal.
+import extra/tui { Frame }
 import ./orbit
 import ./playing { app_with_every_stop, play_hour }
+import ./reading { is_red }
 import ./town { Town }
 
 const up = "\x1b[A"
@@ -20,7 +22,11 @@ fn Player.new() -> Player {
 // Returns the text on the screen after these keys.
 fn Player.press(edit self, keys: Str) -> Text {
   @session.send_keys(keys)
-  @session.render((edit provider) => with ui.View = edit provider { show(edit @app) }).text()
+  @screen().text()
+}
+
+fn Player.screen(edit self) -> Frame {
+  @session.render((edit provider) => with ui.View = edit provider { show(edit @app) })
 }
 
 fn Player.wait(edit self, time: Duration) -> Text {
@@ -233,7 +239,7 @@ test "the log names each of two crews as it turns, and as it gets home" {
   }
 }
 
-test "the log names the harm that has come" {
+test "the log names the harm that has come, in red" {
   (order, hour, time, warning) = each(
     ("s", 28, "Day 2 04:00", "Overheating! The hull is warping. Get into the dark."),
     ("r", 43, "Day 2 19:00", "Blackout! The hull is freezing. We need the sun."),
@@ -241,4 +247,21 @@ test "the log names the harm that has come" {
 
   var player = on_map_20()
   expect words_of(player.press(order + "cc" + ".".repeat(hour))).contains("{time} {warning}")
+  expect is_red(player.screen(), warning)
+  expect player.press("l").contains("The town's log") and is_red(player.screen(), warning)
+}
+
+test "the time to linger and the heat turn red as the danger nears" {
+  (hour, text, is_danger) = each(
+    (12, "Linger 6h, then run", false),
+    (13, "Linger 5h, then run", true),
+    (18, "Run for the dark now! Press r", true),
+    (19, "Overheats in 8h, no clean escape", true),
+    (22, "79%", false),
+    (23, "83%", true),
+  )
+
+  var player = on_map_20()
+  _ = player.press("s" + ".".repeat(hour))
+  expect is_red(player.screen(), text) == is_danger
 }
