@@ -1,5 +1,5 @@
 // Ways to read a screen's colors, for the tests of several modules.
-import extra/tui { Frame, Style }
+import extra/tui { Color, Frame, Style }
 
 pub data Cell { char: Char, style: Style }
 
@@ -31,4 +31,33 @@ pub fn style_of(frame: Frame, text: Str) -> Style {
 pub fn is_red(frame: Frame, text: Str) -> Bool {
   style = style_of(frame, text)
   style.color is :red and style.background is :usual and not style.dim
+}
+
+// Red, green and blue, as a typical terminal shows them.
+fn channels(color: Color) -> [Int; 3] {
+  match color {
+    :rgb(red, green, blue) => [Int(red), Int(green), Int(blue)]
+    :black => [0, 0, 0]
+    :red => [205, 0, 0]
+    :green => [0, 205, 0]
+    :yellow => [205, 205, 0]
+    :blue => [0, 0, 238]
+    :magenta => [205, 0, 205]
+    :cyan => [0, 205, 205]
+    :white => [229, 229, 229]
+    :usual | :numbered(_) => panic("{color} could be any color")
+  }
+}
+
+pub fn is_sunny(color: Color) -> Bool {
+  [red, green, blue] = channels(color)
+  red >= 192 and green >= 160 and blue < green
+}
+
+pub fn is_dark(color: Color) -> Bool { channels(color).all(level => level < 96) }
+
+// Whether the ink is far from its background in at least one of red, green and blue.
+pub fn is_legible(style: Style) -> Bool {
+  (ink, background) = (channels(style.color), channels(style.background))
+  any at in 0..3 { (ink[at] - background[at]).abs() >= 128 }
 }

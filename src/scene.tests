@@ -1,5 +1,5 @@
 import ./land { Lode, Rim }
-import ./reading { Cell, cells_of, text_of }
+import ./reading { Cell, cells_of, is_dark, is_legible, is_sunny, text_of }
 import ./town { parked }
 
 fn sun_pixels(altitude: F64, skyline: F64) -> Int {
@@ -135,4 +135,23 @@ test "so it does beyond both ends of the lap, even on a screen that's wider than
   check_side_view(land, 0, 0, 58)
   check_side_view(land, 15_329, 15_330 + land.rims[0].km + 60, 58)
   check_side_view(land, 15_000, 15_000, 2000)
+}
+
+test "in the side view, lit ground looks unlike dark, and the town, track and lodes stand out" {
+  lodes: List<Lode> = [Lode { name: "Goya", km: 230, tonnes: 45, rate: 10 }]
+  var town = Town.new(Land { ..Land.flat(), lodes })
+  _ = town.send_crew()
+  rows = side_view_cells(town)
+  expect is_sunny(rows[5][0].style.background) and is_dark(rows[5][57].style.background)
+  for row in rows {
+    expect row.all(cell => cell.char == ' ' or is_legible(cell.style))
+  }
+}
+
+test "in the window, the sun is bright and the sky far from it is dark" {
+  var frame = Frame.new((21, 7))
+  draw_window(edit frame, Sky { altitude: 0.68, skyline: 0.0, radius: 0.68, strength: 1.0 }, 0)
+  rows = cells_of(frame)
+  expect rows[3][10].char == '█' and is_sunny(rows[3][10].style.color)
+  expect is_dark(rows[0][0].style.background)
 }

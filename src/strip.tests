@@ -1,6 +1,6 @@
 // These tests read the strip as a player would, and compare it with what then happens to the town.
 import ./playing { app_at_lookout, app_with_every_stop, play_hour }
-import ./reading { is_red }
+import ./reading { Cell, cells_of, is_dark, is_legible, is_red, is_sunny }
 import ./town { Town }
 
 // The rows have no titles, so each character is a cell.
@@ -15,6 +15,8 @@ data Strip {
   power: Text,
   heat: Text,
   axis: Text,
+  // The four rows of cells again, with their colors.
+  painted: List<List<Cell>>,
 }
 
 fn Strip.of(app: App, columns: Size = 80) -> Strip {
@@ -34,6 +36,7 @@ fn Strip.of(app: App, columns: Size = 80) -> Strip {
     power: cells_after("  power ", power),
     heat: cells_after("   heat ", heat),
     axis: cells_after("        ", axis),
+    painted: cells_of(screen)[1..5].map(row => row[8..].filter(cell => cell.char != ' ')),
   }
 }
 
@@ -107,6 +110,32 @@ fn Strip.row_for(self, hours: [Hour], cell: fn([Hour]) -> Text) -> Text {
   hours.first_items(@width * scale).chunks(scale).map(part => cell(part)).join("")
 }
 
+// Every mark can be read, and shows by its colors whether the sun is up.
+fn Strip.check_colors(self, cells: [Cell], hours: [Hour]) {
+  parts = hours.chunks(@hours_per_cell()).list()
+  for at, cell in cells {
+    (ink, background) = (cell.style.color, cell.style.background)
+    is_lit = parts[at].any(hour => hour.town.sky().is_sun_up())
+    expect cell.style.reverse == (cell.char == 'r')
+    expect (ink is :red) == (cell.char is 'r' | '!')
+    expect match cell.char {
+      'r' => background is :usual
+      '█' => is_sunny(ink)
+      '★' => is_sunny(ink) and is_legible(cell.style)
+      '░' | '▒' | '▓' => is_sunny(ink) and is_dark(background)
+      else => is_legible(cell.style)
+        and if is_lit { is_sunny(background) } else { is_dark(background) }
+    }
+  }
+}
+
+fn check_bar_colors(cells: [Cell], color: Color) {
+  for cell in cells {
+    expect cell.style.color == if cell.char == '!' { :red } else { color }
+    expect cell.style.background is :usual
+  }
+}
+
 fn Strip.check_plan(self, town: Town) {
   hours = play_out(town)
   expect @on_plan == @row_for(hours, part => mark_for(part))
@@ -118,6 +147,9 @@ fn Strip.check_plan(self, town: Town) {
     if part.any(is_overheating) { "!" } else { bar_for(part[0].town.vitals.heat) }
   })
 
+  @check_colors(@painted[1], hours)
+  check_bar_colors(@painted[2], :green)
+  check_bar_colors(@painted[3], :red)
   expect @plan == plan_for(hours)
   expect @is_plan_red == hours.first_items(36).any(hour => hour.is_harmful)
 }
@@ -145,6 +177,7 @@ fn Strip.check_stay(self, take town: Town, linger: Linger) {
     if is_last_chance { "r" } else { mark_for(part) }
   })
 
+  @check_colors(@painted[0], hours)
   expect @linger == linger_for(town, linger)
   expect @is_linger_red == (linger is :then_run(0..=5) | :until_overheating(_))
 }
@@ -253,4 +286,25 @@ test "a double sunrise doesn't hide a blackout that comes before it, or soon aft
   }
 
   expect warnings > 0
+}
+
+test "at the start of map 2, each mark stands out, and full sun is in the color of sunlight" {
+  strip = check_strip(App.new(2))
+  cells = strip.painted[0] + strip.painted[1]
+  for mark in "^x!░".chars {
+    marked = cells.filter(cell => cell.char == mark)
+    expect not marked.is_empty() and marked.all(cell => is_legible(cell.style))
+  }
+
+  full_sun = strip.painted[0].filter(cell => cell.char == '█')
+  expect not full_sun.is_empty() and full_sun.all(cell => cell.style.color == sunlight)
+}
+
+test "a rim's shadow looks unlike the night" {
+  var running = App.new(2)
+  running.run_for_it()
+  cells = Strip.of(App.new(2)).painted[1] + Strip.of(running).painted[1]
+  [shaded, dark] = "^·".char_list().filter_map(mark => cells.first_where(cell => cell.char == mark))
+    else panic("the plans have both")
+  expect shaded.style.background != dark.style.background
 }
