@@ -1,7 +1,8 @@
 # Notes
 
 ## Open questions
-None.
+- "Linger N, then blackout" is never red, even at 0 hours, though the other advice is when harm is
+  near. Should it turn red under 6 hours too?
 
 ## Rules that must always hold
 1. The town is never on unfinished track.
@@ -49,6 +50,9 @@ None.
 - The time to linger considers only `r`. A run that gains less than its day of night is "no clean
   escape", even if it would put off the harm, or if another speed or crew would save the town.
 - Each ordinary lode holds more ore than the track to the next one costs.
+- Red marks danger: under 6 hours until the last chance to run, no clean escape, planned harm within
+  36 hours, power under 20%, heat over 80%, a hull that's being harmed, a town with no track or
+  power, too little ore for the next section, and the log's warnings.
 - Beyond either end of the lap, the side view shows the rims, shadows and lodes that are there.
 - The game starts paused. It drops to the slowest pace when planned harm comes within 36 hours as
   time passes, and at a double sunrise. It waits behind the help, the log and a terminal that's too

@@ -72,10 +72,13 @@ These proofs take the sky as given, and stop short of the screen.
   hour, so it isn't a countdown, and can jump when the work enters or leaves a shadow. Until the
   track is complete, no crew turns home with more than 3 hours showing.
 - The strip's cells, scale and advice match what then happens, in a winning lap and in lost games.
-  Of its colors, only the red of the plan's warning is tested.
+  Each mark stands out from its background, and sun, shadow and night look different.
+- Every line of the log, with its words, its names and its tone, in a winning lap and in lost games.
+  What it says of the sun is also tested on drawn journeys around both lookouts.
+- Which words and figures are red, on the strip, in the gauges and in the log.
 - The gauges, the lodes, the crews, the window on the sun, the keys, the pace and the question
-  before quitting. The side view is tested only for its track, its fireworks, and where it puts
-  lodes, rims, floors, crews and the light, on the lap and beyond both of its ends.
+  before quitting. The side view is tested only for its track, its fireworks, some of its colors,
+  and where it puts crews, lodes, rims, floors and the light, on the lap and beyond both its ends.
 - Each lode more than pays for the track to the next.
 - A simple pilot wins on twelve maps, and on one that was tried, no fixed speed does.
 
