@@ -62,6 +62,7 @@ fn run_ahead(town: Town) -> List<Prediction> {
   while predictions.size < horizon_hours and future.outcome() is none {
     invariant future.hour == town.hour + predictions.size and identical(future.land, town.land)
     invariant identical(town_after(town, predictions.size), some(future))
+    invariant every ahead, prediction in predictions { prediction.comes_true(town, ahead) }
 
     spec before = future
     events = future.pass_hour()
@@ -75,6 +76,8 @@ fn run_ahead(town: Town) -> List<Prediction> {
       harm: future.harm,
       is_double_sunrise: events.has(:saw(:double_sunrise)),
     })
+
+    prove predictions[predictions.size - 1].comes_true(town, predictions.size - 1)
   }
 
   predictions
