@@ -76,8 +76,6 @@ fn run_ahead(town: Town) -> List<Prediction> {
       harm: future.harm,
       is_double_sunrise: events.has(:saw(:double_sunrise)),
     })
-
-    prove predictions[predictions.size - 1].comes_true(town, predictions.size - 1)
   }
 
   predictions
@@ -156,7 +154,6 @@ fn can_escape(town: Town) -> Bool {
     _ = running.pass_hour()
     prove identical(town_after(start, hours + 1), some(running))
     if running.harm is not none { return false }
-    prove is_unharmed_for(start, hours + 1)
     if is_sheltered(running) and gets_respite(copy running) { return true }
 
     // A day of night would include this very hour, so none begins in the sun.

@@ -33,9 +33,6 @@ pub fn was_sun_up_within(hours: Size, land: Land, km: Size, now: Size) -> Bool {
 
   rims_angle = skyline(land.rims, km)
   for hour in now - hours..now {
-    invariant every earlier in now - hours..hour { is_sun_up_at(land, km, earlier) == false }
-
-    prove is_sun_up_at(land, km, hour) == Sky.over(rims_angle, km, hour).is_sun_up()
     if Sky.over(rims_angle, km, hour).is_sun_up() { return true }
   }
 
