@@ -1,15 +1,17 @@
 # Notes
 
 ## Open questions
-- "Linger N, then blackout" is never red, even at 0 hours, though the other advice is when harm is
-  near. Should it turn red under 6 hours too?
+- Once the track reaches the next lode, an order may leave too little ore for the next section. The
+  ore then turns red, but the log warns of that only when a crew spends it. Should an order warn too?
 
 ## Rules that must always hold
 1. The town is never on unfinished track.
-2. Each section costs exactly its price in ore, once. Ore goes nowhere else, and is never owed.
-3. A crew turns home when its predicted safe time runs short, and never runs out of air.
+2. Every tonne is in the hold, or has paid the exact price of a finished section, a finished job or
+   the job in hand. Ore is never owed.
+3. A crew turns home when its predicted safe time runs short, and never runs out of air, whatever
+   I build.
 4. The forecast comes true: the sun that it shows is the sun that I get, and I can linger for as
-   long as it says.
+   long as it says. It counts the job in hand and its effects, and no job that might be ordered.
 5. The sun moves as Mercury's spin and orbit make it move, backing up only around perihelion.
 6. Every double sunrise is celebrated in the log, once, and nothing else is taken for one. The log
    celebrates only where the sun really rises for a second time, and at most once for each time
@@ -20,6 +22,8 @@
    the night would come to the town anyway before it overheats.
 8. If the log says "Wait for it..." and I stand there, I get a double sunrise, so long as the town
    survives.
+9. An order never takes ore that the track needs to reach the next lode.
+10. A job takes effect once, and only after all its hours.
 
 ## Other rules
 - One lap of the equator wins, and a wrecked hull loses.
@@ -33,13 +37,13 @@
   - The town hasn't yet had a double sunrise from this backing up of the sun.
 - When the sun sets on the town and the last two of those hold, the log says "Wait for it...". At
   any other sunset it says that a rim hides the sun, or else that we have outrun it.
-- An hour of overheating costs 2% of the hull, and an hour of blackout 1%. The hull is never mended.
+- An hour of overheating costs 2% of the hull, and an hour of blackout 1%. Only a Patch mends it.
 - Speed costs more power for each km. On a low battery the town slows, and life support comes first.
 - The town digs whenever it's stopped on a lode, by the schedule or at speed 0. A stop is no longer
   than the ore needs, its hours pass even with no power, and then the town resumes its set speed.
-- A crew has air for 150 hours, and uses it three times as fast when it works in the sun. It waits
-  at the railhead if there's no ore, and goes out again only when it's sent. Every crew turns home
-  within an hour of the track's completion.
+- A crew has air for 150 hours, or 225 if it's sent after Tanks is finished, and uses it three times
+  as fast when it works in the sun. It waits at the railhead if there's no ore, and goes out again
+  only when it's sent. Every crew turns home within an hour of the track's completion.
 - A crew's safe time is for the present railhead and town, so it shifts as they move. It isn't a
   countdown, and can fall by a day in one hour as the railhead leaves a shadow. It counts the drive
   out as work at the railhead. A crew that shows 0 hours turns home at once. One that shows up to 3
@@ -50,12 +54,29 @@
 - The time to linger considers only `r`. A run that gains less than its day of night is "no clean
   escape", even if it would put off the harm, or if another speed or crew would save the town.
 - Each ordinary lode holds more ore than the track to the next one costs.
-- Red marks danger: under 6 hours until the last chance to run, no clean escape, planned harm within
-  36 hours, power under 20%, heat over 80%, a hull that's being harmed, a town with no track or
-  power, too little ore for the next section, and the log's warnings.
+- Spare ore is the hold, less the price of the unfinished sections needed to reach the first lode
+  beyond the town, or the finish if there's none. The ★ lodes don't count.
+- A job is paid for when it's ordered. Cancelling returns its whole price, and loses its hours. With
+  no job in hand, `x` does nothing.
+- A refused order changes nothing, and isn't logged. The workshop shows the first reason that
+  applies: it's busy, the part is already fitted or the hull is whole, or there's too little spare
+  ore. The reason stays until the next digit or `x`, or until the workshop closes.
+- A job advances in each hour when the town doesn't move, for whatever reason, and takes 0.5% of the
+  battery. It waits unless the hour begins with that much beyond life support and any digging. It
+  never holds the town back, and `r` doesn't cancel it.
+- A job takes effect at the very end of its last hour, after that hour's harm and score, unless the
+  town is wrecked.
+- Drills double the rate of the ★ lodes too, and shorten any stop that would outlast its ore. Panels
+  add their 50% before the power is rounded.
+- The log reports each job that's ordered, cancelled or finished.
+- The town in the picture grows at 2, 4 and 8 homes. Both endings show the score and the homes.
+- Red marks danger: under 6 hours until the last chance to run or a standing town's blackout, no
+  clean escape, planned harm within 36 hours, power under 20%, heat over 80%, a hull that's being
+  harmed, a town with no track or power, too little ore for the next section or to reach the next
+  lode, and the log's warnings.
 - Beyond either end of the lap, the side view shows the rims, shadows and lodes that are there.
 - The game starts paused. It drops to the slowest pace when planned harm comes within 36 hours as
-  time passes, and at a double sunrise. It waits behind the help, the log and a terminal that's too
-  small.
+  time passes, and at a double sunrise. It waits behind the help, the log, the workshop and a
+  terminal that's too small.
 - Nothing is saved, so from a game's first hour until its end, `q` asks before it quits, on a screen
   of any size. Ctrl-C quits without asking.
