@@ -109,13 +109,16 @@ fn level_cell(level: Level, color: Color, is_harmful: Bool) -> Run {
   run(["▁", "▂", "▃", "▄", "▅", "▆", "▇"][(level * 6 + full / 2) / full], Style { color })
 }
 
+fn countdown_style(hours: Size) -> Style {
+  if hours < 6 { alarm } else { Style { bold: true } }
+}
+
 fn linger_advice(linger: Linger) -> Run {
-  calm = Style { bold: true }
   match linger {
     :game_over => panic("the strip isn't shown once the game has ended")
     :then_run(0) => run("Run for the dark now! Press r", alarm)
-    :then_run(hours) => run("Linger {span(hours)}, then run", if hours < 6 { alarm } else { calm })
-    :until_blackout(hours) => run("Linger {span(hours)}, then blackout", calm)
+    :then_run(hours) => run("Linger {span(hours)}, then run", countdown_style(hours))
+    :until_blackout(hours) => run("Linger {span(hours)}, then blackout", countdown_style(hours))
     :until_overheating(hours) => run("Overheats in {span(hours)}, no clean escape", alarm)
   }
 }

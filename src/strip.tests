@@ -179,7 +179,8 @@ fn Strip.check_stay(self, take town: Town, linger: Linger) {
 
   @check_colors(@painted[0], hours)
   expect @linger == linger_for(town, linger)
-  expect @is_linger_red == (linger is :then_run(0..=5) | :until_overheating(_))
+  expect @is_linger_red
+    == (linger is :then_run(0..=5) | :until_blackout(0..=5) | :until_overheating(_))
 }
 
 fn linger_for(standing: Town, linger: Linger) -> Text {
@@ -242,6 +243,18 @@ test "deep in the night, the strip counts the hours to each blackout" {
   expect strip.plan == "blackout in 8h" and hours_until_harm(app) == 8
   app.change_speed(-10)
   expect strip.linger == "Linger 31h, then blackout" and hours_until_harm(app) == 31
+}
+
+test "the time until a blackout turns red under 6 hours" {
+  (hours, is_danger) = each((6, false), (5, true), (0, true))
+  var app = App.new(7)
+  for _ in 0..3 { app.send_crew() }
+  app.run_for_it()
+  pass_hours(edit app, 30)
+  app.change_speed(-10)
+  pass_hours(edit app, 31 - hours)
+  strip = Strip.of(app)
+  expect strip.linger == "Linger {hours}h, then blackout" and strip.is_linger_red == is_danger
 }
 
 test "with 8 km of track left, the strip offers no escape" {
