@@ -69,6 +69,14 @@ pub fn gauges(town: Town) {
   ])
 }
 
+pub fn ore_to_spare(town: Town) -> Run {
+  spare = town.spare_ore()
+  if spare < 0 { run("{-spare} t short", alarm) } else { run("{spare} t spare") }
+}
+
+// The row below the gauges, whose columns it shares.
+pub fn growth(town: Town) { line([run(" ".repeat(27)), ore_to_spare(town)]) }
+
 // The stops sit beside the crews, and have as many rows.
 pub fn stops(app: App) {
   town = app.town

@@ -46,3 +46,18 @@ test "one fixed speed doesn't win, even with every crew out and every lode mined
 
   expect town.outcome() == :wrecked
 }
+
+// These figures were recorded before the town had a workshop.
+test "a game with no jobs plays exactly as it always has" {
+  var town = Town.new(Land.from_seed(20)), total_power = 0, total_heat = 0
+  for mine in 0..town.mines.size { town.schedule_stop(mine, 1000) }
+  while town.outcome() is none {
+    steer(edit town)
+    _ = town.pass_hour()
+    total_power += town.vitals.power
+    total_heat += town.vitals.heat
+  }
+
+  expect town.hour == 4221 and town.railway.ore == 3532
+  expect total_power == 36_164_793 and total_heat == 6_484_768
+}

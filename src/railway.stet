@@ -39,6 +39,12 @@ pub fn Railway.next_section(self) -> Ground? { @sections.value.get(@finished) }
 
 pub fn Railway.can_pay(self) -> Bool { @next_section() is some(ground) and ground.price <= @ore }
 
+// The price of the unfinished sections that the town needs in order to reach `km`.
+pub fn Railway.price_to(self, km: Int) -> Int {
+  needed = max(km.ceil_div(section_km), @finished)
+  @sections.value[@finished..needed].sum(ground => ground.price)
+}
+
 // Moves the town this far west, or to the end of the track if that's nearer.
 pub fn Railway.roll(edit self, km: Size) {
   claim @town_km == min(old @town_km + km, @finished * section_km)

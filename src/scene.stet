@@ -54,12 +54,15 @@ fn draw_window(edit frame: Frame, sky: Sky, hour: Size) {
 
   // The view widens to keep a high sun in the window.
   pixels_per_degree = F64(min(2 * sky_rows, frame.columns)) / max(1.7, height + sky.radius + 0.2)
+
+  // However wide the view is, the disc has to cover a pixel.
+  radius = max(sky.radius, 0.75 / pixels_per_degree)
   for row in 0..sky_rows {
     for column in 0..frame.columns {
       across = (F64(column) + 0.5 - F64(frame.columns) / 2.0) / pixels_per_degree
       up = F64(2 * (sky_rows - row) - 1) / pixels_per_degree - height
-      is_top_lit = across.hypot(up + 0.5 / pixels_per_degree) < sky.radius
-      is_bottom_lit = across.hypot(up - 0.5 / pixels_per_degree) < sky.radius
+      is_top_lit = across.hypot(up + 0.5 / pixels_per_degree) < radius
+      is_bottom_lit = across.hypot(up - 0.5 / pixels_per_degree) < radius
       glow = (sky.radius / max(across.hypot(up), sky.radius)).powi(2)
       glyph = half_block(is_top_lit, is_bottom_lit)
         else if glow < 0.15 { star(column, row) } else { " " }

@@ -31,13 +31,34 @@ test "the side view shows just the finished track" {
 }
 
 test "something of the sun shows just when it's up" {
-  var frame = Frame.new((each(21, 32), each(7, 15)))
+  var frame = Frame.new((each(21, 32), each(6, 7, 15)))
   sky = Sky { altitude: F64(each(-100..100)) / 100.0, skyline: 0.0, radius: 0.865, strength: 1.0 }
   draw_window(edit frame, sky, 0)
   expect frame.text().chars.any(char => char is '▁' | '▄' | '█') == sky.is_sun_up()
 }
 
-// A terminal of 80 by 24 leaves the side view 58 by 7.
+test "the smallest window keeps a high sun in sight" {
+  var frame = Frame.new((each(21, 22), 6))
+  draw_window(
+    edit frame,
+    Sky { altitude: F64(each(1..=90)), skyline: 0.0, radius: 0.57, strength: 1.0 },
+    0,
+  )
+  expect frame.text().chars.any(char => char is '▀' | '▄' | '█')
+}
+
+// A terminal of 80 by 24 leaves the side view 58 by 6.
+test "the smallest side view has room for every crew, and for the tallest rim" {
+  var frame = Frame.new((58, 6))
+  var town = Town.new(Land { ..Land.flat(), rims: [Rim { km: 155, meters: 2000 }] })
+  for _ in 0..3 { _ = town.send_crew() }
+  _ = town.pass_hour()
+  draw_side_view(edit frame, town)
+  for marker in ["A>", "B>", "C>"] { expect frame.text().contains(marker) }
+  expect text_of(cells_of(frame)[0]).count("█") == 1
+}
+
+// A terminal of 80 by 25 leaves it 58 by 7.
 fn side_view_cells(town: Town, columns: Size = 58) -> List<List<Cell>> {
   var frame = Frame.new((columns, 7))
   draw_side_view(edit frame, town)

@@ -86,6 +86,13 @@ pub spec fn Town.feats(self) -> Int {
 // The number of the first mine that the town hasn't passed, or one past the last.
 pub fn Town.next_mine(self) -> Size { @mines.partition_point(mine => mine.lode.km < @km()) }
 
+// The ore that the track doesn't need in order to reach the next ordinary lode, or else the finish.
+// It's negative if the hold falls short.
+pub fn Town.spare_ore(self) -> Int {
+  next = @land.lodes.first_where(lode => lode.km > @km() and not lode.is_lookout)
+  @railway.ore - @railway.price_to(next?.km else equator_km)
+}
+
 pub fn Town.schedule_stop(edit self, mine: Size, hours: Size) {
   require mine < @mines.size
   claim identical(self, Town { ..old self, mines: @mines })

@@ -191,3 +191,34 @@ test "a town that creeps through the hour of the backward sunset still sees a do
   town.speed = 0
   expect town.pass_hours(170) == [:sun_resumed, :saw(:double_sunrise)] and town.double_sunrises == 1
 }
+
+// A town that's standing at `km`, with track to `railhead_km` and this much in its hold.
+pub fn stocked(take land: Land, km: Size, railhead_km: Size, ore: Size) -> Town {
+  var town = Town.new(land)
+  while town.railway.railhead_km() < railhead_km {
+    if town.railway.can_pay() { town.railway.work() } else { town.railway.add_ore(1) }
+  }
+
+  town.railway.add_ore(ore - town.railway.ore)
+  town.railway.roll(km)
+  town.speed = 0
+  town
+}
+
+test "spare ore leaves out the track past a lookout, to the lode beyond it" {
+  land = Land.from_seed(20)
+  expect land.lodes[2..5].map(lode => lode.is_lookout) == [false, true, false]
+  expect land.lodes[2].km == 925 and land.lodes[4].km == 1274
+  expect stocked(land, 925, 930, 200).spare_ore() == 60
+}
+
+test "a lode needs the section that it's in, and not one that begins at it" {
+  (km, spare) = each((120, 200), (300, 200), (301, 196), (310, 196), (311, 192), (801, -4))
+  expect with_lodes_at([0, km, 2000]).spare_ore() == spare
+}
+
+test "past the last lode, spare ore leaves out the track to the finish" {
+  (km, railhead_km, spare) =
+    each((15_000, 15_300, 88), (15_000, 15_330, 100), (15_330, 15_330, 100))
+  expect stocked(Land.flat(), km, railhead_km, 100).spare_ore() == spare
+}

@@ -107,6 +107,7 @@ fn bridge(app: App, columns: Size, rows: Size) {
   dashboard.header(app)
   scene.show(app.town, app.is_celebrating())
   dashboard.gauges(app.town)
+  dashboard.growth(app.town)
   if app.town.outcome() is none { strip.show(app, columns) }
   ui.row(() => {
     ui.column(width: :fixed(46), () => dashboard.stops(app))

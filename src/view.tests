@@ -265,3 +265,10 @@ test "the time to linger and the heat turn red as the danger nears" {
   _ = player.press("s" + ".".repeat(hour))
   expect is_red(player.screen(), text) == is_danger
 }
+
+test "the spare ore falls as the town reaches a lode, since the track then has to reach the next" {
+  var player = on_map_20()
+  expect player.press("rm" + ".".repeat(12)).contains(" 200 t spare")
+  expect player.press(".").contains(" 103 t spare") and player.app.town.km() == 122
+  expect not is_red(player.screen(), "103 t spare")
+}
