@@ -18,12 +18,17 @@ fn piloted(seed: u32, hours: Int) -> Town {
   town
 }
 
-// Returns whether the hull came through.
+// Returns whether the town came through unharmed. A patch can hide an hour's damage to the hull.
 fn drive(edit town: Town, speed: Int, hours: Int) -> Bool {
-  hull = town.vitals.hull
+  var is_unharmed = true
   town.speed = speed
-  for _ in 0..hours { _ = town.pass_hour() }
-  town.vitals.hull == hull
+  for _ in 0..hours {
+    hull = town.vitals.hull
+    _ = town.pass_hour()
+    if town.vitals.hull < hull or town.harm is not none { is_unharmed = false }
+  }
+
+  is_unharmed
 }
 
 test "both forecasts come true" (seed: u32, moves: List<Move>, stays: Bool) {

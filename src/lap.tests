@@ -10,7 +10,8 @@ fn check_rules(town: Town) {
     + laid.count(ground => ground is :floor)
     + 10 * laid.count(ground => ground is :rim)
   dug = town.mines.sum(mine => mine.lode.tonnes - mine.tonnes_left)
-  expect town.railway.ore == 200 + dug - cost
+  jobs = town.workshop.finished.sum(job => job.price) + (town.workshop.in_hand?.job.price else 0)
+  expect town.railway.ore == 200 + dug - cost - jobs
   expect town.km() <= 10 * town.railway.finished
   expect town.crews.all(crew => crew.air > 0)
 }

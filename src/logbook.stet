@@ -37,6 +37,7 @@ fn describe(event: Event, town: Town) -> (Tone, Text) {
     :out_of_ore => (:warning, "There isn't enough ore for the next section.")
     :harmed(:overheating) => (:warning, "Overheating! The hull is warping. Get into the dark.")
     :harmed(:blackout) => (:warning, "Blackout! The hull is freezing. We need the sun.")
+    :finished(job) => (:notable, "Finished: {job.title}.")
     :ended(:circled) => (:celebration, "★ Our own first rails! We have circled Mercury. ★")
     :ended(:wrecked) => (:warning, "The hull has failed. Everyone takes to the rovers.")
   }

@@ -3,8 +3,15 @@ import ./app { App }
 import ./forecast { Forecast }
 import ./orbit
 import ./town { Speed, Town }
+import ./workshop { Job }
 
-pub type Move = set_speed(Speed) | send_crew | schedule(hours: u8) | wait(hours: u8)
+pub type Move =
+  | set_speed(Speed)
+  | send_crew
+  | schedule(hours: u8)
+  | order(Job)
+  | cancel_job
+  | wait(hours: u8)
 
 pub fn make_move(edit town: Town, move: Move) {
   match move {
@@ -13,6 +20,8 @@ pub fn make_move(edit town: Town, move: Move) {
     :schedule(hours) => if town.next_mine() < town.mines.size {
       town.schedule_stop(town.next_mine(), Size(hours))
     }
+    :order(job) => town.order(job) catch _ {}
+    :cancel_job => _ = town.cancel_job()
     :wait(hours) => for _ in 0..hours % 48 { _ = town.pass_hour() }
   }
 }

@@ -34,9 +34,12 @@ spec fn all_come_true(predictions: [Prediction], town: Town) -> Bool {
     and every ahead, prediction in predictions { prediction.comes_true(town, ahead) }
 }
 
+// The hull alone wouldn't tell, since a patch can make up for an hour's harm.
 spec fn is_unharmed_for(town: Town, hours: Int) -> Bool {
   every hour in 0..=hours {
-    town_after(town, hour) is some(later) and later.vitals.hull == town.vitals.hull
+    town_after(town, hour) is some(later)
+      and later.vitals.hull >= town.vitals.hull
+      and (hour == 0 or later.harm is none)
   }
 }
 

@@ -14,12 +14,15 @@ pub type Railway {
   pub readonly town_km: Size = 0,
   pub readonly ore: Size = starting_ore,
   pub readonly mined: Size = 0,
+  pub readonly spent_on_jobs: Size = 0,
 }
   claim starting_sections <= @finished <= @sections.value.size
   // The town is never on unfinished track.
   claim @town_km <= @finished * section_km
-  // Every tonne is either in the hold or has paid for a finished section, at that section's price.
-  claim @ore + price_of(@sections.value[starting_sections..@finished]) == starting_ore + @mined
+  // Every tonne is in the hold, or has paid for a job or a finished section, at that section's
+  // price.
+  claim @ore + @spent_on_jobs + price_of(@sections.value[starting_sections..@finished])
+    == starting_ore + @mined
 
 spec fn price_of(sections: [Ground]) -> Int { sections.sum(ground => ground.price) }
 
@@ -57,6 +60,20 @@ pub fn Railway.add_ore(edit self, tonnes: Size) {
 
   @ore += tonnes
   @mined += tonnes
+}
+
+pub fn Railway.pay_for_job(edit self, tonnes: Size) {
+  require tonnes <= @ore
+
+  @ore -= tonnes
+  @spent_on_jobs += tonnes
+}
+
+pub fn Railway.refund_job(edit self, tonnes: Size) {
+  require tonnes <= @spent_on_jobs
+
+  @ore += tonnes
+  @spent_on_jobs -= tonnes
 }
 
 // Does an hour of one crew's work, if there's ore for it. A section is paid for as it's finished.

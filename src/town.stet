@@ -8,6 +8,7 @@ import ./railway { Railway }
 import ./sky { Sky, is_sun_up_at }
 import ./sunwatch { Sighting, Sunwatch }
 import ./vitals { Harm, Vitals, full }
+import ./workshop { Job, JobRefusal, Workshop }
 
 // In km/h. Dawn's own top speed is 6.
 pub const top_speed = 10
@@ -34,6 +35,7 @@ pub type Event =
   | out_of_track
   | out_of_ore
   | harmed(Harm)
+  | finished(Job)
   | ended(Outcome)
 
 pub spec fn Event.is_feat(self) -> Bool { self is :saw(:double_sunrise) | :ended(:circled) }
@@ -48,6 +50,7 @@ pub type Town {
   pub readonly crews: List<Crew>,
   // In order from east to west.
   pub readonly mines: List<Mine>,
+  pub readonly workshop: Workshop = Workshop.new(),
   pub readonly hour: Size = 0,
   pub readonly vitals: Vitals = Vitals {},
   pub readonly activity: Activity = :standing,
@@ -142,6 +145,27 @@ pub fn Town.send_crew(edit self) -> Size {
   number
 }
 
+// The first reason why the workshop wouldn't take this job.
+fn Town.job_refusal(self, job: Job) -> JobRefusal? {
+  if @workshop.in_hand is not none { return :busy }
+  if job is :patch and @vitals.hull == full { return :hull_whole }
+  if job.price > @spare_ore() { return :not_enough_ore }
+  none
+}
+
+pub fn Town.order(edit self, job: Job) {
+  if @job_refusal(job) is some(reason) { fail reason }
+  @railway.pay_for_job(job.price)
+  @workshop.start(job)
+}
+
+// Returns the job that was in hand.
+pub fn Town.cancel_job(edit self) -> Job? {
+  job = try @workshop.cancel()
+  @railway.refund_job(job.price)
+  job
+}
+
 // Whether the sun had been up in the last 16 days on the spot where the town is.
 spec fn has_had_sun(town: Town) -> Bool {
   any hour in town.hour - 16 * 24..town.hour {
@@ -187,11 +211,13 @@ spec fn reports_turns(before: [Crew], after: [Crew], events: [Event]) -> Bool {
 pub fn Town.pass_hour(edit self) -> List<Event> {
   claim if (old self).outcome() is none { @hour == old @hour + 1 }
   claim identical(@land, old @land)
+  claim if (old self).outcome() is not none { identical(self, old self) }
 
-  // Only harm changes the hull, and it does one hour's damage.
-  claim if @harm is none { @vitals.hull == old @vitals.hull }
-  claim if (old self).outcome() is none and @harm is some(kind) {
-    @vitals.hull == max(old @vitals.hull - kind.damage, 0)
+  // Harm does one hour's damage to the hull, and then a finished patch adds 10 points.
+  claim if (old self).outcome() is none {
+    damaged = max(old @vitals.hull - (@harm?.damage else 0), 0)
+    patches = @workshop.count(:patch) - (old @workshop).count(:patch)
+    @vitals.hull == min(damaged + patches * 10 * full / 100, full)
   }
 
   // The town never backs up or exceeds its set speed, and it's rolling just if it moved.
@@ -222,7 +248,13 @@ pub fn Town.pass_hour(edit self) -> List<Event> {
   if @outcome() is not none { return events }
 
   @recall_crews(edit events)
-  used = if @mine_to_work() is some(mine) { @dig(mine, edit events) } else { @roll(edit events) }
+  var used = if @mine_to_work() is some(mine) {
+    @dig(mine, edit events)
+  } else {
+    @roll(edit events)
+  }
+
+  if @activity is not :rolling { used += @workshop.work(@vitals.spare_power() - used) }
   @run_crews(edit events)
   @hour += 1
 
@@ -231,9 +263,19 @@ pub fn Town.pass_hour(edit self) -> List<Event> {
   harm = @vitals.pass_hour(sky, used)
   if harm is some(kind) and harm != @harm { events.push(:harmed(kind)) }
   @harm = harm
+  if @vitals.hull > 0 { @finish_job(edit events) }
 
   if @outcome() is some(outcome) { events.push(:ended(outcome)) }
   events
+}
+
+fn Town.finish_job(edit self, edit events: List<Event>) {
+  job = @workshop.finish() else return
+  match job {
+    :patch => @vitals.patch()
+  }
+
+  events.push(:finished(job))
 }
 
 // The town digs whenever it's standing on ore, whether by the schedule or at a speed of 0.

@@ -120,6 +120,8 @@ pub fn parked(take land: Land, km: Size, hour: Size, track_km: Size = 0) -> Town
 
 pub fn with_vitals(vitals: Vitals) -> Town { Town { ..Town.new(Land.flat()), vitals } }
 
+pub fn set_vitals(edit town: Town, vitals: Vitals) { town.vitals = vitals }
+
 // Passes an hour with the gauges reset, so that the town outlives any weather.
 pub fn pass_sheltered_hour(edit town: Town) -> List<Event> {
   town.vitals = Vitals {}
@@ -202,6 +204,7 @@ pub fn stocked(take land: Land, km: Size, railhead_km: Size, ore: Size) -> Town 
   town.railway.add_ore(ore - town.railway.ore)
   town.railway.roll(km)
   town.speed = 0
+  town.sunwatch.is_sun_up = town.sky().is_sun_up()
   town
 }
 

@@ -23,6 +23,8 @@ pub data Vitals { power: Level = 8000, heat: Level = 2000, hull: Level = full }
 // The power that's left for motors, drills and crews after another hour of life support.
 pub fn Vitals.spare_power(self) -> Size { max(@power - life_support_power, 0) }
 
+pub fn Vitals.patch(edit self) { @hull = min(@hull + full / 10, full) }
+
 fn rounded(amount: F64) -> Int {
   amount.round().to_int(-full, full) else panic("the sun is too strong")
 }

@@ -1,0 +1,46 @@
+// The workshop: the job in hand, and the jobs that it has finished.
+
+// The price is in tonnes of ore.
+pub table Job | title: Str | price: Size | hours: Size {
+  patch       | "Patch"    | 40          | 8
+}
+
+// What an hour's work takes from the battery.
+pub const job_power = 50
+
+pub type JobRefusal = busy | hull_whole | not_enough_ore
+
+pub data Work { job: Job, hours_left: Size }
+
+pub type Workshop { pub readonly in_hand: Work? = none, pub readonly finished: List<Job> = [] }
+
+pub fn Workshop.new() -> Workshop { Workshop {} }
+
+// How many times this job has been finished.
+pub fn Workshop.count(self, job: Job) -> Size { @finished.count(each => each == job) }
+
+pub fn Workshop.start(edit self, job: Job) {
+  require @in_hand is none
+
+  @in_hand = Work { job, hours_left: job.hours }
+}
+
+// Returns the job that was in hand.
+pub fn Workshop.cancel(edit self) -> Job? { @in_hand.take()?.job }
+
+// Does an hour's work, if there's a job and the power for it. Returns the power used.
+pub fn Workshop.work(edit self, spare_power: Int) -> Size {
+  work = @in_hand else return 0
+  if spare_power < job_power { return 0 }
+  @in_hand = Work { ..work, hours_left: work.hours_left - 1 }
+  job_power
+}
+
+// Finishes the job in hand and returns it, if it has had all its hours.
+pub fn Workshop.finish(edit self) -> Job? {
+  work = try @in_hand
+  if work.hours_left > 0 { return none }
+  @in_hand = none
+  @finished.push(work.job)
+  work.job
+}

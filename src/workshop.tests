@@ -1,0 +1,77 @@
+// The workshop's jobs, as a town orders them and lives with them.
+import ./land { Land, Lode }
+import ./town { Event, Town, set_vitals, stocked }
+import ./vitals { Vitals }
+
+fn pass_hours(edit town: Town, hours: Int) -> List<Event> {
+  var events = List<Event>()
+  for _ in 0..hours { events.append(town.pass_hour()) }
+  events
+}
+
+// A town with a battered hull, which stands at 200 km with some 40 hours of night ahead of it. Its
+// track already reaches a lode at 300 km, so all of its ore is spare.
+fn in_the_night(ore: Size = 1000, power: Int = 8000, is_on_lode: Bool = false) -> Town {
+  places: List<Int> = if is_on_lode { [200, 300] } else { [300] }
+  lodes = places.map(km => Lode { name: "Goya", km, tonnes: 995, rate: 10 })
+  var town = stocked(Land { ..Land.flat(), lodes }, 200, 300, ore)
+  set_vitals(edit town, Vitals { power, hull: 5000 })
+  town
+}
+
+fn hours_left(town: Town) -> Size? { town.workshop.in_hand?.hours_left }
+
+test "a patch costs 40 t, and after 8 hours adds 10 points to the hull, up to 100%" {
+  (hull, mended) = each((100, 1100), (9000, 10_000), (9900, 10_000))
+  var town = in_the_night()
+  set_vitals(edit town, Vitals { hull })
+  town.order(:patch)
+  expect pass_hours(edit town, 7).is_empty() and town.vitals.hull == hull
+  expect town.pass_hour() == [:finished(:patch)] and town.vitals.hull == mended
+  expect pass_hours(edit town, 20).is_empty() and town.vitals.hull == mended
+  expect town.railway.ore == 960
+}
+
+test "cancelling returns the whole price, once, and loses the hours" {
+  var town = in_the_night()
+  town.order(:patch)
+  _ = pass_hours(edit town, 7)
+  expect town.cancel_job() == :patch and town.railway.ore == 1000
+  expect town.cancel_job() is none and town.railway.ore == 1000
+  town.order(:patch)
+  expect hours_left(town) == 8 and town.vitals.hull == 5000
+}
+
+test "an order may take the last spare tonne, and no more" {
+  // The track from 300 km to the finish costs 6,012 t.
+  var town = stocked(Land.flat(), 0, 300, 6012 + 39)
+  set_vitals(edit town, Vitals { hull: 5000 })
+  before = copy town
+  expect town.order(:patch) fails :not_enough_ore
+  expect town == before
+
+  town = stocked(Land.flat(), 0, 300, 6012 + 40)
+  set_vitals(edit town, Vitals { hull: 5000 })
+  town.order(:patch)
+  expect town.spare_ore() == 0
+}
+
+test "a job takes 0.5% of the battery, and waits for that much beyond life support and digging" {
+  (is_on_lode, needed) = each((false, 45), (true, 45 + 15))
+  (beyond, left, hours) = each((49, 49, 8), (50, 0, 7))
+  var town = in_the_night(power: needed + beyond, is_on_lode: is_on_lode)
+  town.order(:patch)
+  _ = town.pass_hour()
+  expect hours_left(town) == hours and town.vitals.power == left and town.harm is none
+  expect (town.activity is :mining) == is_on_lode
+}
+
+test "a job waits while the town runs, and goes on when it's held at the railhead" {
+  var town = in_the_night(), idle = in_the_night()
+  town.order(:patch)
+  town.run_for_it()
+  idle.run_for_it()
+  expect pass_hours(edit town, 10) == pass_hours(edit idle, 10)
+  expect town.km() == 300 and town.vitals == idle.vitals and hours_left(town) == 8
+  expect pass_hours(edit town, 8) == [:out_of_track, :finished(:patch)]
+}
