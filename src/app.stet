@@ -5,6 +5,7 @@ import ./land { Land }
 import ./logbook { Entry }
 import ./town { Refusal, Town, top_speed }
 import ./words { crew_names }
+import ./workshop { Job, JobRefusal }
 
 // How long an hour on Mercury takes for the player.
 pub table Pace | hour: Duration {
@@ -16,7 +17,7 @@ pub table Pace | hour: Duration {
 // Harm that's fewer than this many hours away slows the game down.
 const warning_hours = 36
 
-pub type Page = help | bridge | log | leaving
+pub type Page = help | bridge | log | workshop(refusal: JobRefusal?) | leaving
 
 pub type App {
   pub readonly seed: u32,
@@ -88,6 +89,26 @@ pub fn App.send_crew(edit self) {
 
   @forecast = Forecast.of(@town)
   @log.push(Entry { hour: @town.hour, tone: :routine, text: "{crew_names[crew]}'s crew sets out." })
+}
+
+pub fn App.order(edit self, job: Job) {
+  @town.order(job)
+  @forecast = Forecast.of(@town)
+  @log.push(Entry {
+    hour: @town.hour,
+    tone: :routine,
+    text: "Ordered: {job.title}, for {job.price} t.",
+  })
+}
+
+pub fn App.cancel_job(edit self) {
+  job = @town.cancel_job() else return
+  @forecast = Forecast.of(@town)
+  @log.push(Entry {
+    hour: @town.hour,
+    tone: :routine,
+    text: "Cancelled: {job.title}, {job.price} t back.",
+  })
 }
 
 // Moves the selection among the mines that the town hasn't passed.

@@ -74,8 +74,16 @@ pub fn ore_to_spare(town: Town) -> Run {
   if spare < 0 { run("{-spare} t short", alarm) } else { run("{spare} t spare") }
 }
 
+pub fn job_in_hand(town: Town) -> Run {
+  work = town.workshop.in_hand else return run("no job", muted)
+  run("{work.job.title}, {work.hours_left}h left", notice)
+}
+
 // The row below the gauges, whose columns it shares.
-pub fn growth(town: Town) { line([run(" ".repeat(27)), ore_to_spare(town)]) }
+pub fn growth(town: Town) {
+  spare = ore_to_spare(town)
+  line([run(" ".repeat(27)), run(spare.text.pad_end(26), spare.style), job_in_hand(town)])
+}
 
 // The stops sit beside the crews, and have as many rows.
 pub fn stops(app: App) {

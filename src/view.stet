@@ -1,17 +1,30 @@
 // How the screen is laid out, and what each key does.
 import extra/term_ui as ui
 import ./app { App, Pace }
-import ./dashboard { gold, muted, notice }
+import ./dashboard { gold, line, muted, notice, run }
+import ./job_board
 import ./scene
 import ./strip
 import ./town { Outcome, top_speed }
+import ./workshop { Job, JobRefusal }
 
 const min_columns = 80
 const min_rows = 24
 
 const help: Str = embed "help.txt"
 const leaving_question = "Leave the town?"
-const key_line = "←→ speed  c crew  ↑↓ lode  m stop  +- hours  Space pause  123 pace  ? help"
+
+const bridge_keys = [
+  ("←→", "speed"),
+  ("c", "crew"),
+  ("↑↓", "lode"),
+  ("m", "stop"),
+  ("+-", "hours"),
+  ("w", "workshop"),
+  ("Space", "pause"),
+  ("123", "pace"),
+  ("?", "help"),
+]
 
 // This runs again after every key or timer, so it changes the state only inside a handler.
 pub fn show(edit app: App) {
@@ -44,6 +57,7 @@ fn current_page(edit app: App, columns: Size, rows: Size) {
   match app.page {
     :help => help_page(edit app)
     :log => log_page(edit app)
+    :workshop(refusal) => workshop_page(edit app, refusal)
     :leaving => {
       bridge(app, columns, rows)
       ui.dialog("leaving", leaving_question, () => leaving_choices(edit app))
@@ -76,6 +90,25 @@ fn log_page(edit app: App) {
   ui.scroll_list("log", app.log.size, follows_end: true, at => dashboard.log_line(app.log[at]))
   ui.label("↑↓ scroll  Enter back to the bridge", style: muted)
   if is_dismissed() or ui.is_pressed(:char('l')) { app.page = :bridge }
+}
+
+fn workshop_page(edit app: App, refusal: JobRefusal?) {
+  job_board.show(app.town, refusal)
+  ui.spacer()
+  ui.label("1-{Job.all.size} order a job  x cancel it  Enter back to the bridge", style: muted)
+  for job in Job.all {
+    if ui.is_pressed(:char(job.key)) {
+      app.page = :workshop(none)
+      app.order(job) catch reason { app.page = :workshop(reason) }
+    }
+  }
+
+  if ui.is_pressed(:char('x')) {
+    app.page = :workshop(none)
+    app.cancel_job()
+  }
+
+  if is_dismissed() or ui.is_pressed(:char('w')) { app.page = :bridge }
 }
 
 fn leaving_choices(edit app: App) {
@@ -119,7 +152,7 @@ fn bridge(app: App, columns: Size, rows: Size) {
     for entry in app.log.last_items(log_rows) { dashboard.log_line(entry) }
   })
 
-  ui.label(key_line, style: muted)
+  line(bridge_keys.flat_map(((key, action)) => [run(key), run(" {action} ", muted)]))
 }
 
 fn take_orders(edit app: App) {
@@ -139,6 +172,7 @@ fn take_orders(edit app: App) {
 
   if ui.is_pressed(:char('?')) { app.page = :help }
   if ui.is_pressed(:char('l')) { app.page = :log }
+  if ui.is_pressed(:char('w')) { app.page = :workshop(none) }
   if ui.is_pressed(:char(' ')) { app.is_paused = not app.is_paused }
   for pace in Pace.all {
     if ui.is_pressed(:char(pace_key(pace))) { (app.pace, app.is_paused) = (pace, false) }

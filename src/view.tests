@@ -109,8 +109,9 @@ test "the strip marks harm, stops and the end of the track" {
   expect screen.contains("Plan: track ends, ")
 }
 
-test "time stands still for the help, the log and the question about leaving" {
-  (key, shown) = each(("?", "To begin:"), ("l", "Map 1."), ("q", "Leave the town?"))
+test "time stands still for the help, the log, the workshop and the question about leaving" {
+  (key, shown) =
+    each(("?", "To begin:"), ("l", "Map 1."), ("w", "The workshop"), ("q", "Leave the town?"))
   var player = Player.new()
   screen = player.press(". {key}")
   expect screen.contains(shown) and not screen.contains("…")
@@ -132,7 +133,7 @@ test "a lost game can be read about, and played again" {
 
 test "one q never ends a game that's under way, on any page or size of screen" {
   var player = Player.new()
-  _ = player.press("." + each("", "?", "l"))
+  _ = player.press("." + each("", "?", "l", "w"))
   player.session.resize(each((80, 24), (79, 24), (80, 23), (20, 5)))
   _ = player.press("")
   expect player.press("q").contains("Leave the town?") and not player.session.has_quit()
@@ -271,4 +272,62 @@ test "the spare ore falls as the town reaches a lode, since the track then has t
   expect player.press("rm" + ".".repeat(12)).contains(" 200 t spare")
   expect player.press(".").contains(" 103 t spare") and player.app.town.km() == 122
   expect not is_red(player.screen(), "103 t spare")
+}
+
+// Returns the screen at that hour.
+fn Player.pass_to(edit self, hour: Size) -> Text {
+  screen = @press(".".repeat(hour - @app.town.hour))
+  expect @app.town.hour == hour
+  screen
+}
+
+test "digits and x leave the workshop open and the game paused, and four keys close it" {
+  var player = on_map_20()
+  _ = player.press("s" + ".".repeat(28))
+  expect player.press("w1").contains("In hand  Patch, 8h left")
+  expect player.press("").contains("160 t spare")
+  expect player.press("1").contains("The workshop is busy.")
+  screen = player.press("xx")
+  expect screen.contains("In hand  no job") and screen.contains("200 t spare")
+  expect not screen.contains("busy")
+
+  words = words_of(player.press(each("w", "\r", "\x1b", " ")))
+  expect player.app.page is :bridge and words.contains("PAUSED")
+  expect words.contains(
+    "04:00 Ordered: Patch, for 40 t. Day 2 04:00 Cancelled: Patch, 40 t back. ←→"
+  )
+}
+
+test "a refused order changes nothing, and its reason goes when the workshop closes" {
+  var player = on_map_20()
+  before = copy player.app
+  expect player.press("w1").contains("The hull is whole.")
+  _ = player.press("w")
+  expect player.app == before and not player.press("w").contains("The hull is whole.")
+}
+
+test "the bridge has room for all of its keys" {
+  var player = on_map_20()
+  expect row_of(player.press(""), "←→").trim()
+    == "←→ speed c crew ↑↓ lode m stop +- hours w workshop Space pause 123 pace ? help"
+}
+
+test "a patch is put on after the harm of its last hour" {
+  var player = on_map_20()
+  expect player.press("s" + ".".repeat(28) + "w1w").contains("Patch, 8h left")
+  expect player.app.town.harm == :overheating and player.app.town.vitals.hull == 9800
+  expect words_of(player.pass_to(35)).contains("Hull 84%")
+  words = words_of(player.pass_to(36))
+  expect words.contains("Hull 92%") and words.contains("Day 2 12:00 Finished: Patch.")
+}
+
+test "a patch can save the town with an hour to spare, but not in the hour that wrecks it" {
+  var player = on_map_20()
+  _ = player.press("s" + ".".repeat(68) + "w1w")
+  expect words_of(player.pass_to(76)).contains("Hull 12%")
+
+  player = on_map_20()
+  _ = player.press("s" + ".".repeat(69) + "w1w")
+  expect player.pass_to(77).contains("The town is lost")
+  expect not player.press("l").contains("Finished: Patch.")
 }

@@ -1,8 +1,8 @@
 // The workshop: the job in hand, and the jobs that it has finished.
 
 // The price is in tonnes of ore.
-pub table Job | title: Str | price: Size | hours: Size {
-  patch       | "Patch"    | 40          | 8
+pub table Job | key: Char | title: Str | price: Size | hours: Size {
+  patch       | '1'       | "Patch"    | 40          | 8
 }
 
 // What an hour's work takes from the battery.
