@@ -5,7 +5,8 @@ import ./sky { Sky }
 
 // A crew uses one unit of air in an hour, in its rover or in the dark. Working in the sun takes
 // more, since the suits vent it to keep cool.
-const full_air = 150
+const standard_air = 150
+const air_with_tanks = 225
 const air_in_sun = 3
 
 // A crew plans to reach home with this much.
@@ -21,10 +22,10 @@ pub type Crew {
   pub readonly duty: Duty = :home,
   // Where the crew is, unless it's home.
   pub readonly km: Size = 0,
-  pub readonly air: Int = full_air,
+  pub readonly air: Int = standard_air,
 }
   // No crew ever runs out of air, or even touches its reserve.
-  claim 0 < reserve_air <= @air <= full_air
+  claim 0 < reserve_air <= @air <= air_with_tanks
 
 pub fn Crew.new() -> Crew { Crew {} }
 
@@ -38,10 +39,10 @@ pub spec fn Crew.can_get_home(self, town_km: Int) -> Bool {
   @duty is :home or (@air > reserve_air and (@air - reserve_air) * rover_speed >= @km - town_km)
 }
 
-pub fn Crew.setting_out(town_km: Size) -> Crew {
+pub fn Crew.setting_out(town_km: Size, has_tanks: Bool = false) -> Crew {
   claim result.can_get_home(town_km)
 
-  Crew { duty: :outbound, km: town_km }
+  Crew { duty: :outbound, km: town_km, air: if has_tanks { air_with_tanks } else { standard_air } }
 }
 
 fn air_for_work(land: Land, km: Int, hour: Int) -> Int {
@@ -75,7 +76,7 @@ pub fn Crew.safe_hours(
   railway: Railway,
   land: Land,
   now: Size,
-  at_most: Size = full_air,
+  at_most: Size = air_with_tanks,
 ) -> Size {
   claim (result > 0)
     == (at_most > 0 and air_for_work(land, railway.railhead_km(), now) <= @spare_air(railway))

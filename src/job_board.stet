@@ -1,5 +1,6 @@
-// What the workshop's page shows: the jobs on offer, the one in hand and why an order was refused.
+// What the workshop's page shows: the jobs on offer, how things stand and why an order was refused.
 import extra/term_ui as ui
+import extra/tui { Run }
 import ./dashboard { alarm, gold, line, muted, run }
 import ./town { Town }
 import ./workshop { Job, JobRefusal }
@@ -10,6 +11,7 @@ pub fn show(town: Town, refusal: JobRefusal?) {
     ui.column(() => dashboard.gauges(town))
     ui.column(() => jobs())
     ui.column(() => {
+      line([run("Fitted   ", muted), fitted(town)])
       line([run("In hand  ", muted), dashboard.job_in_hand(town)])
       line([run("Ore      ", muted), dashboard.ore_to_spare(town)])
     })
@@ -29,10 +31,19 @@ fn jobs() {
   }
 }
 
-table effect(job: Job) -> Str { :patch => "Adds 10 points to the hull, up to 100%." }
+fn fitted(town: Town) -> Run {
+  titles = Job.all.filter(job => town.workshop.has_fitted(job)).map(job => job.title)
+  if titles.is_empty() { run("nothing", muted) } else { run(titles.join(", ")) }
+}
+
+table effect(job: Job) -> Str {
+  :patch => "Adds 10 points to the hull, up to 100%."
+  :tanks => "Crews sent afterward carry air for 225 hours."
+}
 
 table refusal_text(refusal: JobRefusal) -> Str {
   :busy           => "The workshop is busy."
+  :already_fitted => "That's already fitted."
   :hull_whole     => "The hull is whole."
   :not_enough_ore => "Not enough spare ore."
 }

@@ -141,13 +141,14 @@ pub fn Town.send_crew(edit self) -> Size {
   number = @crews.find_where(crew => crew.duty is :home) else fail Refusal.no_crew_home
   if @vitals.spare_power() < dispatch_power { fail Refusal.not_enough_power }
   @vitals.power -= dispatch_power
-  @crews[number] = Crew.setting_out(@km())
+  @crews[number] = Crew.setting_out(@km(), @workshop.has_fitted(:tanks))
   number
 }
 
 // The first reason why the workshop wouldn't take this job.
 fn Town.job_refusal(self, job: Job) -> JobRefusal? {
   if @workshop.in_hand is not none { return :busy }
+  if @workshop.has_fitted(job) { return :already_fitted }
   if job is :patch and @vitals.hull == full { return :hull_whole }
   if job.price > @spare_ore() { return :not_enough_ore }
   none
@@ -273,6 +274,7 @@ fn Town.finish_job(edit self, edit events: List<Event>) {
   job = @workshop.finish() else return
   match job {
     :patch => @vitals.patch()
+    :tanks => {}  // The rules ask the workshop about these.
   }
 
   events.push(:finished(job))

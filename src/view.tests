@@ -331,3 +331,16 @@ test "a patch can save the town with an hour to spare, but not in the hour that 
   expect player.pass_to(77).contains("The town is lost")
   expect not player.press("l").contains("Finished: Patch.")
 }
+
+test "only a crew that's sent after the tanks are finished carries them" {
+  var player = on_map_20()
+  _ = player.press("rw2w" + ".".repeat(20) + "s")
+  expect player.pass_to(43).contains("Tanks, 1h left")
+  screen = player.press("c.c")
+  expect words_of(screen).contains("Day 2 20:00 Finished: Tanks.")
+  for (name, safe) in [("Ada  outbound", "safe 62h"), ("Bepi outbound", "safe 88h")] {
+    expect screen.lines().any(row => row.contains(name) and row.ends_with(safe))
+  }
+
+  expect row_of(player.press("w"), "Fitted") == "Fitted   Tanks"
+}

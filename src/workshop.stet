@@ -3,12 +3,13 @@
 // The price is in tonnes of ore.
 pub table Job | key: Char | title: Str | price: Size | hours: Size {
   patch       | '1'       | "Patch"    | 40          | 8
+  tanks       | '2'       | "Tanks"    | 100         | 24
 }
 
 // What an hour's work takes from the battery.
 pub const job_power = 50
 
-pub type JobRefusal = busy | hull_whole | not_enough_ore
+pub type JobRefusal = busy | already_fitted | hull_whole | not_enough_ore
 
 pub data Work { job: Job, hours_left: Size }
 
@@ -18,6 +19,9 @@ pub fn Workshop.new() -> Workshop { Workshop {} }
 
 // How many times this job has been finished.
 pub fn Workshop.count(self, job: Job) -> Size { @finished.count(each => each == job) }
+
+// Whether this is a job that's done only once, and has been.
+pub fn Workshop.has_fitted(self, job: Job) -> Bool { job is :tanks and @count(job) > 0 }
 
 pub fn Workshop.start(edit self, job: Job) {
   require @in_hand is none

@@ -75,3 +75,34 @@ test "a job waits while the town runs, and goes on when it's held at the railhea
   expect town.km() == 300 and town.vitals == idle.vitals and hours_left(town) == 8
   expect pass_hours(edit town, 8) == [:out_of_track, :finished(:patch)]
 }
+
+// Orders a job, and stands until it's finished.
+fn build(edit town: Town, job: Job) {
+  town.order(job)
+  expect pass_hours(edit town, job.hours).last() == :finished(job)
+}
+
+test "a crew with tanks can show more safe time than the old tanks held" {
+  lodes: List<Lode> = [Lode { name: "Goya", km: 2010, tonnes: 45, rate: 10 }]
+  var town = stocked(Land { ..Land.flat(), lodes }, 2000, 2010, 100)
+  build(edit town, :tanks)
+  _ = town.send_crew()
+  crew = town.crews[0]
+
+  // It keeps 4 hours in reserve, and 1 for the drive home.
+  expect crew.air == 225 and crew.safe_hours(town.railway, town.land.value, town.hour) == 220
+}
+
+test "a refusal gives the first reason that applies" {
+  var town = in_the_night(ore: 200)
+  build(edit town, :tanks)
+  build(edit town, :patch)
+  town.order(:patch)
+  set_vitals(edit town, Vitals {})
+  for job in Job.all { expect town.order(job) fails :busy }
+
+  _ = pass_hours(edit town, 8)
+  expect town.spare_ore() == 20
+  expect town.order(:tanks) fails :already_fitted
+  expect town.order(:patch) fails :hull_whole
+}
