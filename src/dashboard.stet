@@ -98,7 +98,7 @@ pub fn stops(app: App) {
     line([
       run(name.pad_end(14), if lode.is_lookout { gold } else { Style { bold: is_selected } }),
       run("{lode.km - town.km()} km".pad_start(8)),
-      run("{mine.tonnes_left} t".pad_start(7) + "{lode.rate}/h".pad_start(6) + "  "),
+      run("{mine.tonnes_left} t".pad_start(7) + "{mine.rate}/h".pad_start(6) + "  "),
       if mine.stop_hours > 0 { run(span(mine.stop_hours), notice) } else { run("pass", muted) },
     ])
   }

@@ -274,6 +274,7 @@ fn Town.finish_job(edit self, edit events: List<Event>) {
   job = @workshop.finish() else return
   match job {
     :patch => @vitals.patch()
+    :drills => for edit mine in @mines { mine.fit_drills() }
     :tanks => {}  // The rules ask the workshop about these.
   }
 

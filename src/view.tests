@@ -344,3 +344,16 @@ test "only a crew that's sent after the tanks are finished carries them" {
 
   expect row_of(player.press("w"), "Fitted") == "Fitted   Tanks"
 }
+
+test "drills that are finished during a stop shorten it" {
+  var player = on_map_20()
+  _ = player.press("smw3w" + ".".repeat(12) + right.repeat(10))
+  var words = words_of(player.pass_to(36))
+  expect words.contains("Drills, 1h left") and words.contains("Munch 0 km 93 t 15/h 7h")
+  words = words_of(player.pass_to(37))
+  expect words.contains("Finished: Drills.") and words.contains("Munch 0 km 78 t 30/h 3h")
+  words = words_of(player.pass_to(40))
+  expect words.contains("Munch 0 km 0 t 30/h pass") and words.contains("Ore 308 t")
+  expect player.pass_to(41).contains(" 132 of 15,330 km")
+  expect player.press("w3").contains("That's already fitted.")
+}

@@ -106,3 +106,22 @@ test "a refusal gives the first reason that applies" {
   expect town.order(:tanks) fails :already_fitted
   expect town.order(:patch) fails :hull_whole
 }
+
+test "drills double every lode's rate, and shorten only the stops that would outlast their ore" {
+  var town = stocked(Land.from_seed(20), 0, 300, 200)
+  for mine, hours in [1000, 3, 9, 1000] { town.schedule_stop(mine, hours) }
+  build(edit town, :drills)
+  expect town.mines.all(mine => mine.rate == 2 * mine.lode.rate)
+
+  // These hold 258, 302, 211 and 800 t, at 30, 40, 46 and 4 t an hour.
+  expect town.mines[..5].map(mine => mine.stop_hours) == [9, 3, 5, 200, 0]
+}
+
+test "drills dig twice as much for the same power" {
+  var town = in_the_night(is_on_lode: true)
+  build(edit town, :drills)
+  expect town.railway.ore == 850 + 24 * 10
+  power = town.vitals.power
+  _ = town.pass_hour()
+  expect town.railway.ore == 850 + 24 * 10 + 20 and power - town.vitals.power == 45 + 15
+}
