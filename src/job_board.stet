@@ -40,6 +40,7 @@ table effect(job: Job) -> Str {
   :patch  => "Adds 10 points to the hull, up to 100%."
   :tanks  => "Crews sent afterward carry air for 225 hours."
   :drills => "Every lode's rate doubles, for the same power. Scheduled stops that would outlast their ore are shortened."
+  :panels => "Sunlight gives 50% more power, before rounding, and no more heat."
 }
 
 table refusal_text(refusal: JobRefusal) -> Str {

@@ -261,7 +261,7 @@ pub fn Town.pass_hour(edit self) -> List<Event> {
 
   sky = @sky()
   @watch_sun(sky, edit events)
-  harm = @vitals.pass_hour(sky, used)
+  harm = @vitals.pass_hour(sky, used, @workshop.has_fitted(:panels))
   if harm is some(kind) and harm != @harm { events.push(:harmed(kind)) }
   @harm = harm
   if @vitals.hull > 0 { @finish_job(edit events) }
@@ -275,7 +275,7 @@ fn Town.finish_job(edit self, edit events: List<Event>) {
   match job {
     :patch => @vitals.patch()
     :drills => for edit mine in @mines { mine.fit_drills() }
-    :tanks => {}  // The rules ask the workshop about these.
+    :tanks | :panels => {}  // The rules ask the workshop about these.
   }
 
   events.push(:finished(job))

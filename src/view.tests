@@ -4,6 +4,7 @@ import ./orbit
 import ./playing { app_with_every_stop, play_hour }
 import ./reading { is_red }
 import ./town { Town }
+import ./vitals { Vitals }
 
 const up = "\x1b[A"
 const down = "\x1b[B"
@@ -356,4 +357,25 @@ test "drills that are finished during a stop shorten it" {
   expect words.contains("Munch 0 km 0 t 30/h pass") and words.contains("Ore 308 t")
   expect player.pass_to(41).contains(" 132 of 15,330 km")
   expect player.press("w3").contains("That's already fitted.")
+}
+
+test "the forecast counts the panels in hand, which wait out a blackout" {
+  var player = on_map_20()
+  expect player.press("rw4w").contains(" 0 t spare") and not is_red(player.screen(), "0 t spare")
+  expect player.press(".".repeat(30) + "s").contains("Linger 34h, then blackout")
+  predicted = player.app.forecast.if_staying[80 - 31].vitals
+  _ = player.pass_to(58)
+  expect not is_red(player.screen(), "Linger 6h, then blackout")
+  _ = player.pass_to(59)
+  expect is_red(player.screen(), "Linger 5h, then blackout")
+  for hour in 64..=70 {
+    screen = player.pass_to(hour)
+    expect screen.contains("Panels, 2h left") and screen.contains("Blackout!") == (hour >= 65)
+  }
+
+  expect words_of(player.pass_to(72)).contains("Day 4 00:00 Finished: Panels.")
+  expect player.app.town.vitals.power == 290
+  _ = player.pass_to(80)
+  expect player.app.town.vitals == Vitals { power: 5282, heat: 924, hull: 9600 }
+  expect player.app.town.vitals == predicted
 }

@@ -7,6 +7,7 @@ pub type Level = Int where 0 <= it <= full
 // These are all for one hour.
 pub const life_support_power = 45
 const solar_power = 650.0
+const solar_power_with_panels = 1.5 * solar_power
 const solar_heat = 280.0
 const radiated_heat = 280.0
 
@@ -36,7 +37,7 @@ pub fn heat_change(sky: Sky) -> Int {
 }
 
 // `used` is the power that went into work. Returns what harmed the town, if anything did.
-pub fn Vitals.pass_hour(edit self, sky: Sky, used: Size) -> Harm? {
+pub fn Vitals.pass_hour(edit self, sky: Sky, used: Size, has_panels: Bool = false) -> Harm? {
   // The hull suffers only with the battery flat or the heat at its limit.
   claim if @power > 0 and @heat < full { result is none }
   claim if result is none { @hull == old @hull }
@@ -45,7 +46,8 @@ pub fn Vitals.pass_hour(edit self, sky: Sky, used: Size) -> Harm? {
   claim if result == :overheating { @hull == max(old @hull - 2 * full / 100, 0) }
   claim if result == :blackout { @hull == max(old @hull - full / 100, 0) }
 
-  power = @power + rounded(solar_power * sky.light()) - life_support_power - used
+  power_in_sun = if has_panels { solar_power_with_panels } else { solar_power }
+  power = @power + rounded(power_in_sun * sky.light()) - life_support_power - used
   heat = @heat + heat_change(sky)
   harm: Harm? = if heat > full { :overheating } else if power < 0 { :blackout } else { none }
   @power = power.clamp(0, full)

@@ -42,3 +42,13 @@ test "a nearer sun gives more power and more heat" {
   _ = vitals.pass_hour(Sky { ..sky_with_sun_at(8.0), strength: 1.5 }, 0)
   expect vitals == Vitals { power: 5930, heat: 5840 }
 }
+
+test "panels give 50% more power before it's rounded, and no more heat" {
+  // The faint sun gives 0.65, which would round to 1 and then grow to 2.
+  (strength, gained) = each((1.0, 975), (0.001, 1))
+  sky = Sky { ..sky_with_sun_at(8.0), strength }
+  var plain = Vitals { power: 5000, heat: 5000 }, fitted = copy plain
+  _ = plain.pass_hour(sky, 0)
+  _ = fitted.pass_hour(sky, 0, has_panels: true)
+  expect fitted == Vitals { ..plain, power: 5000 + gained - 45 }
+}

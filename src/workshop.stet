@@ -5,6 +5,7 @@ pub table Job | key: Char | title: Str | price: Size | hours: Size {
   patch       | '1'       | "Patch"    | 40          | 8
   tanks       | '2'       | "Tanks"    | 100         | 24
   drills      | '3'       | "Drills"   | 150         | 24
+  panels      | '4'       | "Panels"   | 200         | 36
 }
 
 // What an hour's work takes from the battery.
@@ -22,7 +23,9 @@ pub fn Workshop.new() -> Workshop { Workshop {} }
 pub fn Workshop.count(self, job: Job) -> Size { @finished.count(each => each == job) }
 
 // Whether this is a job that's done only once, and has been.
-pub fn Workshop.has_fitted(self, job: Job) -> Bool { job is :tanks | :drills and @count(job) > 0 }
+pub fn Workshop.has_fitted(self, job: Job) -> Bool {
+  job is :tanks | :drills | :panels and @count(job) > 0
+}
 
 pub fn Workshop.start(edit self, job: Job) {
   require @in_hand is none
