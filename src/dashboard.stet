@@ -82,7 +82,12 @@ pub fn job_in_hand(town: Town) -> Run {
 // The row below the gauges, whose columns it shares.
 pub fn growth(town: Town) {
   spare = ore_to_spare(town)
-  line([run(" ".repeat(27)), run(spare.text.pad_end(26), spare.style), job_in_hand(town)])
+  line([
+    run(" ".repeat(14)),
+    run(town.workshop.homes().with_noun("home", "homes").pad_end(13)),
+    run(spare.text.pad_end(26), spare.style),
+    job_in_hand(town),
+  ])
 }
 
 // The stops sit beside the crews, and have as many rows.

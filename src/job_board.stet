@@ -41,6 +41,7 @@ table effect(job: Job) -> Str {
   :tanks  => "Crews sent afterward carry air for 225 hours."
   :drills => "Every lode's rate doubles, for the same power. Scheduled stops that would outlast their ore are shortened."
   :panels => "Sunlight gives 50% more power, before rounding, and no more heat."
+  :home   => "Adds a home. Life support takes another 0.05% of the battery each hour."
 }
 
 table refusal_text(refusal: JobRefusal) -> Str {

@@ -89,6 +89,8 @@ pub spec fn Town.feats(self) -> Int {
 // The number of the first mine that the town hasn't passed, or one past the last.
 pub fn Town.next_mine(self) -> Size { @mines.partition_point(mine => mine.lode.km < @km()) }
 
+fn Town.spare_power(self) -> Size { @vitals.spare_power(@workshop.homes()) }
+
 // The ore that the track doesn't need in order to reach the next ordinary lode, or else the finish.
 // It's negative if the hold falls short.
 pub fn Town.spare_ore(self) -> Int {
@@ -139,7 +141,7 @@ pub fn Town.send_crew(edit self) -> Size {
 
   if @railway.next_section() is none { fail Refusal.track_complete }
   number = @crews.find_where(crew => crew.duty is :home) else fail Refusal.no_crew_home
-  if @vitals.spare_power() < dispatch_power { fail Refusal.not_enough_power }
+  if @spare_power() < dispatch_power { fail Refusal.not_enough_power }
   @vitals.power -= dispatch_power
   @crews[number] = Crew.setting_out(@km(), @workshop.has_fitted(:tanks))
   number
@@ -255,13 +257,13 @@ pub fn Town.pass_hour(edit self) -> List<Event> {
     @roll(edit events)
   }
 
-  if @activity is not :rolling { used += @workshop.work(@vitals.spare_power() - used) }
+  if @activity is not :rolling { used += @workshop.work(@spare_power() - used) }
   @run_crews(edit events)
   @hour += 1
 
   sky = @sky()
   @watch_sun(sky, edit events)
-  harm = @vitals.pass_hour(sky, used, @workshop.has_fitted(:panels))
+  harm = @vitals.pass_hour(sky, used, @workshop.homes(), @workshop.has_fitted(:panels))
   if harm is some(kind) and harm != @harm { events.push(:harmed(kind)) }
   @harm = harm
   if @vitals.hull > 0 { @finish_job(edit events) }
@@ -275,7 +277,7 @@ fn Town.finish_job(edit self, edit events: List<Event>) {
   match job {
     :patch => @vitals.patch()
     :drills => for edit mine in @mines { mine.fit_drills() }
-    :tanks | :panels => {}  // The rules ask the workshop about these.
+    :tanks | :panels | :home => {}  // The rules ask the workshop about these.
   }
 
   events.push(:finished(job))
@@ -291,7 +293,7 @@ fn Town.mine_to_work(self) -> Size? {
 
 // Returns the power used.
 fn Town.dig(edit self, mine: Size, edit events: List<Event>) -> Size {
-  has_power = @vitals.spare_power() >= drill_power
+  has_power = @spare_power() >= drill_power
   if @mines[mine].stop_hours == 1 { events.push(:stop_ended(mine)) }
   @railway.add_ore(@mines[mine].pass_hour(has_power))
   @activity = if has_power { :mining } else { :out_of_power }
@@ -309,7 +311,7 @@ fn motor_power(km: Size) -> Size { km * (km + 3) }
 // Returns the power used.
 fn Town.roll(edit self, edit events: List<Event>) -> Size {
   var km = min(@speed, @railway.km_ahead())
-  while motor_power(km) > @vitals.spare_power() { km -= 1 }
+  while motor_power(km) > @spare_power() { km -= 1 }
   if @stop_within(km) is some(mine) {
     km = @mines[mine].lode.km - @km()
     events.push(:arrived(mine))

@@ -379,3 +379,58 @@ test "the forecast counts the panels in hand, which wait out a blackout" {
   expect player.app.town.vitals == Vitals { power: 5282, heat: 924, hull: 9600 }
   expect player.app.town.vitals == predicted
 }
+
+test "a home is paid for at once, waits while the town rolls, and starts again if it's cancelled" {
+  var player = on_map_20()
+  screen = player.press("w1")
+  expect screen.contains("The hull is whole.") and screen.contains("Ore  200 t")
+  expect player.press("5").contains("Ore  50 t") and not player.press("").contains("is whole")
+  expect player.press("w").contains("PAUSED")
+  words = words_of(player.pass_to(10))
+  expect words.contains(" 40 of 15,330 km") and words.contains("Home, 24h left")
+  expect player.press("w2").contains("The workshop is busy.")
+  _ = player.press("ws")
+  expect player.pass_to(15).contains("Home, 19h left")
+  expect player.press("wx").contains("Ore  200 t")
+  expect player.press("5").contains("Home, 24h left")
+  expect player.app.log.filter(entry => entry.text.contains("Home")).map(entry => entry.text)
+    == ["Ordered: Home, for 150 t.", "Cancelled: Home, 150 t back.", "Ordered: Home, for 150 t."]
+}
+
+test "a home is refused until the spare ore covers it" {
+  var player = on_map_20()
+  var screen = player.press("rm" + ".".repeat(16) + "w5")
+  expect screen.contains("Not enough spare ore.")
+  expect screen.contains("Ore  245 t") and screen.contains(" 148 t spare")
+  screen = player.press("w.w5")
+  expect screen.contains("Home, 24h left")
+  expect screen.contains("Ore  110 t") and screen.contains(" 13 t spare")
+}
+
+test "a home draws on the battery while it's built, and from the hour after it's finished" {
+  var player = on_map_20()
+  _ = player.press("rw5w" + ".".repeat(30) + "s")
+  expect is_red(player.screen(), "47 t short") and player.app.town.vitals.power == 3239
+  expect player.pass_to(53).contains(" 1 home ")
+  words = words_of(player.pass_to(54))
+  expect words.contains("Day 3 06:00 Finished: Home.") and words.contains(" 2 homes ")
+  expect player.app.town.vitals.power == 959
+  _ = player.pass_to(63)
+  expect player.app.town.vitals.power == 509
+}
+
+test "the workshop shows its whole table" {
+  var player = on_map_20()
+  expect words_of(player.press("w")).contains(words_of("""
+    Key Job Ore Hours Effect
+    1 Patch 40 t 8 Adds 10 points to the hull, up to 100%.
+    2 Tanks 100 t 24 Crews sent afterward carry air for 225 hours.
+    3 Drills 150 t 24 Every lode's rate doubles, for the same power.
+      Scheduled stops that would outlast their ore are shortened.
+    4 Panels 200 t 36 Sunlight gives 50% more power, before rounding, and no more heat.
+    5 Home 150 t 24 Adds a home. Life support takes another 0.05% of the battery each hour.
+    Fitted nothing
+    In hand no job
+    Ore 200 t spare
+    """))
+}

@@ -5,7 +5,8 @@ pub const full = 10_000
 pub type Level = Int where 0 <= it <= full
 
 // These are all for one hour.
-pub const life_support_power = 45
+const first_home_power = 45
+const added_home_power = 5
 const solar_power = 650.0
 const solar_power_with_panels = 1.5 * solar_power
 const solar_heat = 280.0
@@ -21,8 +22,10 @@ pub table Harm | damage: Size {
 
 pub data Vitals { power: Level = 8000, heat: Level = 2000, hull: Level = full }
 
-// The power that's left for motors, drills and crews after another hour of life support.
-pub fn Vitals.spare_power(self) -> Size { max(@power - life_support_power, 0) }
+fn life_support_power(homes: Size) -> Int { first_home_power + (homes - 1) * added_home_power }
+
+// The power that's left for motors, drills, jobs and crews after another hour of life support.
+pub fn Vitals.spare_power(self, homes: Size) -> Size { max(@power - life_support_power(homes), 0) }
 
 pub fn Vitals.patch(edit self) { @hull = min(@hull + full / 10, full) }
 
@@ -37,7 +40,13 @@ pub fn heat_change(sky: Sky) -> Int {
 }
 
 // `used` is the power that went into work. Returns what harmed the town, if anything did.
-pub fn Vitals.pass_hour(edit self, sky: Sky, used: Size, has_panels: Bool = false) -> Harm? {
+pub fn Vitals.pass_hour(
+  edit self,
+  sky: Sky,
+  used: Size,
+  homes: Size = 1,
+  has_panels: Bool = false,
+) -> Harm? {
   // The hull suffers only with the battery flat or the heat at its limit.
   claim if @power > 0 and @heat < full { result is none }
   claim if result is none { @hull == old @hull }
@@ -47,7 +56,7 @@ pub fn Vitals.pass_hour(edit self, sky: Sky, used: Size, has_panels: Bool = fals
   claim if result == :blackout { @hull == max(old @hull - full / 100, 0) }
 
   power_in_sun = if has_panels { solar_power_with_panels } else { solar_power }
-  power = @power + rounded(power_in_sun * sky.light()) - life_support_power - used
+  power = @power + rounded(power_in_sun * sky.light()) - life_support_power(homes) - used
   heat = @heat + heat_change(sky)
   harm: Harm? = if heat > full { :overheating } else if power < 0 { :blackout } else { none }
   @power = power.clamp(0, full)

@@ -23,7 +23,7 @@ test "too much heat damages the hull" {
 
 test "the last of the battery is safe to use, and then the hull suffers" {
   var vitals = Vitals { power: 45, hull: 50 }
-  expect vitals.spare_power() == 0 and vitals.pass_hour(sky_with_sun_at(-2.0), 0) is none
+  expect vitals.spare_power(1) == 0 and vitals.pass_hour(sky_with_sun_at(-2.0), 0) is none
   expect vitals.pass_hour(sky_with_sun_at(-2.0), 0) == :blackout and vitals.hull == 0
 }
 

@@ -6,6 +6,7 @@ pub table Job | key: Char | title: Str | price: Size | hours: Size {
   tanks       | '2'       | "Tanks"    | 100         | 24
   drills      | '3'       | "Drills"   | 150         | 24
   panels      | '4'       | "Panels"   | 200         | 36
+  home        | '5'       | "Home"     | 150         | 24
 }
 
 // What an hour's work takes from the battery.
@@ -26,6 +27,9 @@ pub fn Workshop.count(self, job: Job) -> Size { @finished.count(each => each == 
 pub fn Workshop.has_fitted(self, job: Job) -> Bool {
   job is :tanks | :drills | :panels and @count(job) > 0
 }
+
+// The town begins with one.
+pub fn Workshop.homes(self) -> Size { 1 + @count(:home) }
 
 pub fn Workshop.start(edit self, job: Job) {
   require @in_hand is none

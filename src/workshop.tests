@@ -125,3 +125,38 @@ test "drills dig twice as much for the same power" {
   _ = town.pass_hour()
   expect town.railway.ore == 850 + 24 * 10 + 20 and power - town.vitals.power == 45 + 15
 }
+
+fn with_two_homes(power: Int, is_on_lode: Bool = false) -> Town {
+  var town = in_the_night(is_on_lode: is_on_lode)
+  build(edit town, :home)
+  set_vitals(edit town, Vitals { power })
+  town
+}
+
+test "a second home takes another 0.05% of the battery each hour" {
+  power = each(49, 50)
+  var town = with_two_homes(power)
+  _ = town.pass_hour()
+  expect town.vitals.power == 0 and (town.harm == :blackout) == (power == 49)
+}
+
+test "its life support comes before the motors, the drills, a job and a crew" {
+  shortfall = each(0, 1)
+  var town = with_two_homes(50 + 4 - shortfall)
+  town.speed = 1
+  _ = town.pass_hour()
+  expect town.km() == 201 - shortfall
+
+  town = with_two_homes(50 + 15 - shortfall, is_on_lode: true)
+  _ = town.pass_hour()
+  expect (town.activity is :mining) == (shortfall == 0)
+
+  town = with_two_homes(50 + 50 - shortfall)
+  town.order(:home)
+  _ = town.pass_hour()
+  expect hours_left(town) == 23 + shortfall
+
+  town = with_two_homes(50 + 600 - shortfall)
+  _ = town.send_crew() catch _ {}
+  expect town.crews[0].is_on_shift() == (shortfall == 0)
+}
