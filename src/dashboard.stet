@@ -83,7 +83,7 @@ pub fn job_in_hand(town: Town) -> Run {
 pub fn growth(town: Town) {
   spare = ore_to_spare(town)
   line([
-    run(" ".repeat(14)),
+    run("Score {town.score.with_commas()}".pad_end(14)),
     run(town.workshop.homes().with_noun("home", "homes").pad_end(13)),
     run(spare.text.pad_end(26), spare.style),
     job_in_hand(town),

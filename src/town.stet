@@ -19,6 +19,9 @@ pub const crew_count = 3
 // What it takes from the battery to charge a rover and fill its air tanks.
 pub const dispatch_power = 600
 
+// What a double sunrise scores for each home. A km scores 1.
+const double_sunrise_points = 1000
+
 // What the town did in its latest hour.
 pub type Activity = standing | rolling | mining | out_of_track | out_of_power
 
@@ -58,6 +61,7 @@ pub type Town {
   pub readonly harm: Harm? = none,
   sunwatch: Sunwatch = Sunwatch {},
   pub readonly double_sunrises: Size = 0,
+  pub readonly score: Size = 0,
   pub speed: Speed = 4,
 }
   // Every crew that's out has the air to drive home.
@@ -330,6 +334,7 @@ fn Town.roll(edit self, edit events: List<Event>) -> Size {
   if activity is :out_of_track and @activity is not :out_of_track { events.push(:out_of_track) }
   @activity = activity
   @railway.roll(km)
+  @score += km * @workshop.homes()
   motor_power(km)
 }
 
@@ -379,7 +384,13 @@ fn Town.run_crews(edit self, edit events: List<Event>) {
 fn Town.watch_sun(edit self, sky: Sky, edit events: List<Event>) {
   proved require identical(sky, @sky()) and has_no_sighting(events)
   claim has_watched_sun(old self, self, events)
-  claim identical(self, Town { ..old self, sunwatch: @sunwatch, double_sunrises: @double_sunrises })
+  claim identical(self, Town {
+    ..old self,
+    sunwatch: @sunwatch,
+    double_sunrises: @double_sunrises,
+    score: @score,
+  })
+
   claim feats_in(events) - feats_in(old events) == @double_sunrises - old @double_sunrises
   claim events.has(:saw(:double_sunrise)) == (@double_sunrises > old @double_sunrises)
 
@@ -389,6 +400,10 @@ fn Town.watch_sun(edit self, sky: Sky, edit events: List<Event>) {
   }
 
   sighting = @sunwatch.observe(sky.is_sun_up(), @land.value, @km(), @hour) else return
-  if sighting is :double_sunrise { @double_sunrises += 1 }
+  if sighting is :double_sunrise {
+    @double_sunrises += 1
+    @score += double_sunrise_points * @workshop.homes()
+  }
+
   events.push(:saw(sighting))
 }

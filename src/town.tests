@@ -225,3 +225,14 @@ test "past the last lode, spare ore leaves out the track to the finish" {
     each((15_000, 15_300, 88), (15_000, 15_330, 100), (15_330, 15_330, 100))
   expect stocked(Land.flat(), km, railhead_km, 100).spare_ore() == spare
 }
+
+test "a double sunrise scores 1,000 for every home, but not for one that's finished in its hour" {
+  (hours_early, score) = each((0, 1000), (1, 2000))
+  var town = parked(Land.from_seed(20), first_lookout_km(), orbit.first_perihelion - 200)
+  sunrise = Forecast.of(town).if_staying.find_where(hour => hour.is_double_sunrise)
+    else panic("it's at a lookout")
+  _ = town.pass_hours(sunrise + 1 - 24 - hours_early)
+  town.order(:home)
+  for _ in 0..30 { _ = pass_sheltered_hour(edit town) }
+  expect town.workshop.homes() == 2 and town.score == score
+}

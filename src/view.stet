@@ -128,6 +128,8 @@ fn ending_dialog(edit app: App, outcome: Outcome) {
     ui.label("{app.town.km().with_commas()} km in {(app.town.hour / 24).with_noun("day", "days")}")
     ui.label("{app.town.railway.mined.with_commas()} t of ore dug")
     ui.label(app.town.double_sunrises.with_noun("double sunrise", "double sunrises"), style: gold)
+    homes = app.town.workshop.homes().with_noun("home", "homes")
+    ui.label("Score {app.town.score.with_commas()}, with {homes}", style: gold)
     if ui.is_pressed(:char('a'), help: "this map again") { app = App.new(app.seed) }
     if ui.is_pressed(:char('l'), help: "log") { app.page = :log }
     if ui.is_pressed(:char('q'), help: "quit") { ui.quit() }

@@ -177,6 +177,7 @@ fn check_gauges(words: Str, town: Town) {
   expect words.contains("Hull {levels.hull / 100}% Speed {town.speed} km/h")
   price = if railway.next_section() is some(ground) { ", section {ground.price} t" } else { "" }
   expect words.contains("Ore {railway.ore} t{price} Track ahead {railway.km_ahead()} km")
+  expect words.contains("Score {town.score.with_commas()} {town.workshop.homes()} home")
   for mine in town.mines.filter(each => each.lode.km >= town.km()).first_items(3) {
     expect words.contains(" {mine.lode.km - town.km()} km {mine.tonnes_left} t {mine.lode.rate}/h")
   }
@@ -224,6 +225,7 @@ test "the screen shows the town as it is, all through a winning lap" {
 
   ending = player.press("")
   expect ending.contains("You have circled Mercury!") and ending.contains("2 double sunrises")
+  expect ending.contains("Score 17,330, with 1 home ")
 }
 
 fn on_map_20() -> Player {
@@ -387,7 +389,8 @@ test "a home is paid for at once, waits while the town rolls, and starts again i
   expect player.press("5").contains("Ore  50 t") and not player.press("").contains("is whole")
   expect player.press("w").contains("PAUSED")
   words = words_of(player.pass_to(10))
-  expect words.contains(" 40 of 15,330 km") and words.contains("Home, 24h left")
+  expect words.contains(" 40 of 15,330 km") and words.contains("Score 40 ")
+  expect words.contains("Home, 24h left")
   expect player.press("w2").contains("The workshop is busy.")
   _ = player.press("ws")
   expect player.pass_to(15).contains("Home, 19h left")
@@ -433,4 +436,14 @@ test "the workshop shows its whole table" {
     In hand no job
     Ore 200 t spare
     """))
+}
+
+test "each km scores for every home, and a lost game shows its score" {
+  var player = on_map_20()
+  _ = player.press("sw5w")
+  expect words_of(player.pass_to(24)).contains("Day 2 00:00 Finished: Home.")
+  words = words_of(player.press("r.."))
+  expect words.contains(" 20 of 15,330 km") and words.contains("Score 40 2 homes")
+  ending = player.press("s" + ".".repeat(100))
+  expect ending.contains("The town is lost") and ending.contains("Score 40, with 2 homes")
 }
