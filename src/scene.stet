@@ -110,7 +110,13 @@ fn center(edit frame: Frame, row: Int, text: Str) {
 // In the side view, each column is a section of track. The town's front is in this one.
 const town_column = 13
 
-const town_sprite = ["▖  ▟▙ ▗ ", "▙▟████▙▄"]
+// The rows are from the top down. The town grows upward, and keeps clear of the crews at its front.
+table town_sprite(homes: Size) -> [Str; 3] {
+  0..=1 => ["        ", "▖  ▟▙ ▗ ", "▙▟████▙▄"]
+  2..=3 => ["        ", "▟▙ ██▗▙ ", "███████▄"]
+  4..=7 => ["▗▖ ▟▙   ", "██▄██▟█ ", "███████▄"]
+  else  => ["▟█▗██▗█ ", "███████ ", "███████▙"]
+}
 
 // The colors behind one column, which whatever is drawn there has to keep.
 data Backdrop { sky: Color, ground: Color }
@@ -232,10 +238,11 @@ fn draw_mines(edit frame: Frame, backdrops: [Backdrop], first_section: Int, town
 fn draw_town(edit frame: Frame, backdrops: [Backdrop], town: Town) {
   rear = town_column - 7
   hull = blend(steel, ember, (F64(town.vitals.heat) / F64(vitals.full)).powi(2))
-  for row, text in town_sprite {
+  sprite = town_sprite(town.workshop.homes())
+  for row, text in sprite {
     for offset, char in text.char_list() {
       if char != ' ' {
-        paint(edit frame, backdrops, rear + offset, town_sprite.size - row, "{char}", hull)
+        paint(edit frame, backdrops, rear + offset, sprite.size - row, "{char}", hull)
       }
     }
   }

@@ -1,6 +1,6 @@
 import ./land { Lode, Rim }
 import ./reading { Cell, cells_of, is_dark, is_legible, is_sunny, text_of }
-import ./town { parked }
+import ./town { parked, pass_sheltered_hour, stocked }
 
 fn sun_pixels(altitude: F64, skyline: F64) -> Int {
   var frame = Frame.new((21, 7))
@@ -175,4 +175,31 @@ test "in the window, the sun is bright and the sky far from it is dark" {
   rows = cells_of(frame)
   expect rows[3][10].char == '█' and is_sunny(rows[3][10].style.color)
   expect is_dark(rows[0][0].style.background)
+}
+
+// How many quarters of a cell a block fills.
+table quarters(char: Char) -> Int {
+  '▖' or '▗' => 1
+  '▄'        => 2
+  '▟' or '▙' => 3
+  '█'        => 4
+  else       => 0
+}
+
+// On flat land, the town's are the only blocks in the side view.
+fn town_area(town: Town) -> Int {
+  var frame = Frame.new((58, 6))
+  draw_side_view(edit frame, town)
+  frame.text().char_list().sum(quarters)
+}
+
+test "the town in the picture grows at 2, 4 and 8 homes" {
+  var town = stocked(Land.flat(), 0, 300, 10_000)
+  for homes in 2..=17 {
+    before = town_area(town)
+    town.order(:home)
+    for _ in 0..24 { _ = pass_sheltered_hour(edit town) }
+    expect town.workshop.homes() == homes
+    expect (town_area(town) - before).sign() == if homes is 2 | 4 | 8 { 1 } else { 0 }
+  }
 }
