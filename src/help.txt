@@ -1,18 +1,19 @@
-Roll west, ahead of the dawn, until you have circled Mercury.
+Roll west, ahead of the dawn, until you have circled Mercury. Each km scores 1
+for every home in the town, and each double sunrise 1,000 for every home.
+• Sunlight charges the battery and heats the town. Darkness cools it. A flat
+  battery or too much heat damages the hull, which only the workshop can mend.
+• Crews lay the track, and every 10 km costs ore. So dash ahead into the night,
+  stop at a lode, and dig while the sun catches up. Mind the rims' long shadows.
+• Near days 23 and 111 the sun slows, stops and backs up. Reach the ★ lode a
+  week before, with a full battery, and wait there to see it rise twice.
+• The workshop patches the hull, fits better gear and adds homes. It takes only
+  spare ore, which the track to the next lode (not a ★) doesn't need. It works
+  on one job, while the town isn't moving, for 0.5% of the battery an hour.
 
-Sunlight charges the battery and heats the town. Darkness cools it. A flat
-battery or too much heat damages the hull, which can't be mended.
-
-Crews lay the track, and every 10 km costs ore. So dash ahead into the night,
-stop at a lode, and dig while the sun catches up. Mind the rims' long shadows.
-
-Near days 23 and 111 the sun slows, stops and backs up. Reach the ★ lode a
-week before, with a full battery, and wait there to see it rise twice.
-
-←→  set the speed        ↑↓  choose a lode          Space  pause
-s   stand still          m   stop there, or don't   1 2 3  pace
-r   run, with no stops   + - change its hours       .      one hour
-c   send a crew (6% power)                          l log   ? help   q quit
+←→  set the speed           ↑↓  choose a lode          Space  pause
+s   stand still             m   stop there, or don't   1 2 3  pace
+r   run, with no stops      + - change its hours       .      one hour
+c   send a crew (6% power)  w   the workshop           l log   ? help   q quit
 
 The strip shows the days ahead, if you stay here and if you keep to your plan.
 █ sun   ▒ part of it   · night   ^ a rim's shadow   ★ double sunrise

@@ -447,3 +447,10 @@ test "each km scores for every home, and a lost game shows its score" {
   ending = player.press("s" + ".".repeat(100))
   expect ending.contains("The town is lost") and ending.contains("Score 40, with 2 homes")
 }
+
+test "the help explains the workshop and the score, and all of it fits on the smallest screen" {
+  var player = on_map_20()
+  screen = player.press("?")
+  expect screen.contains(help) and screen.ends_with("Enter takes you to the bridge")
+  for words in ["w   the workshop", "spare ore", "Each km scores 1"] { expect help.contains(words) }
+}
