@@ -1,5 +1,6 @@
 import ./land { Land, Rim }
-import ./playing { Move, make_move, steer }
+import ./playing { Move, job_wanted, make_move, steer }
+import ./town { set_vitals }
 
 fn played(seed: u32, moves: [Move]) -> Town {
   var town = Town.new(Land.from_seed(seed))
@@ -188,4 +189,24 @@ test "deep in the night, the battery sets the limit" {
   for _ in 0..3 { _ = town.send_crew() }
   _ = drive(edit town, 10, 40)
   expect Forecast.of(town).linger == :until_blackout(town.vitals.power / 45)
+}
+
+test "the time to linger is right all through a game of building" {
+  var town = piloted(20, 0)
+  while town.outcome() is none {
+    steer(edit town)
+    make_move(edit town, :order(job_wanted(town)))
+    if town.hour % 23 == 0 { expect Forecast.of(town).linger == linger_by_trial(town) }
+    _ = town.pass_hour()
+  }
+}
+
+test "the forecast warns of an hour's harm, even if a patch will make up for it" {
+  var town = Town.new(Land.from_seed(20))
+  expect drive(edit town, 0, 20)
+  set_vitals(edit town, Vitals { ..town.vitals, hull: 5000 })
+  town.order(:patch)
+  forecast = Forecast.of(town)
+  expect forecast.linger == :until_overheating(7)
+  expect forecast.if_staying[7].harm == :overheating and forecast.if_staying[7].vitals.hull == 5800
 }

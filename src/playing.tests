@@ -50,6 +50,13 @@ pub fn steer(edit town: Town) {
   }
 }
 
+// What that pilot would order next: a patch if it's needed, then each fitting, and then homes.
+pub fn job_wanted(town: Town) -> Job {
+  if town.vitals.hull < 10_000 { return :patch }
+  [Job.panels, Job.drills, Job.tanks].first_where(job => not town.workshop.has_fitted(job))
+    else :home
+}
+
 // A new game with a stop at every lode, as that pilot likes it.
 pub fn app_with_every_stop(seed: u32) -> App {
   var app = App.new(seed)

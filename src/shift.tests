@@ -1,7 +1,7 @@
 // Crews in whole games, where the town and the railhead move under them.
 import ./crew { Crew }
 import ./land { Land }
-import ./playing { Move, make_move, steer }
+import ./playing { Move, job_wanted, make_move, steer }
 import ./sky { Sky }
 import ./town { Town }
 
@@ -64,6 +64,19 @@ test "all through a lap, each crew turns home as its safe time runs out" {
   }
 
   expect shifts > 40
+}
+
+test "so does each crew in a game of building, with the larger tanks" {
+  var town = Town.new(Land.from_seed(20)), most_air = 0
+  for mine in 0..town.mines.size { town.schedule_stop(mine, 1000) }
+  while town.outcome() is none {
+    steer(edit town)
+    make_move(edit town, :order(job_wanted(town)))
+    most_air = max(most_air, town.crews[0].air)
+    _ = pass_checked_hour(edit town)
+  }
+
+  expect most_air == 225
 }
 
 fn check_careless_play(seed: u32, moves: [Move]) {
