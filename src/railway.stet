@@ -42,8 +42,18 @@ pub fn Railway.next_section(self) -> Ground? { @sections.value.get(@finished) }
 
 pub fn Railway.can_pay(self) -> Bool { @next_section() is some(ground) and ground.price <= @ore }
 
+// Whether the hold would pay for track that reaches `km`.
+pub spec fn Railway.can_afford_track_to(self, km: Int) -> Bool {
+  any end in @finished..=@sections.value.size {
+    end * section_km >= km and price_of(@sections.value[@finished..end]) <= @ore
+  }
+}
+
 // The price of the unfinished sections that the town needs in order to reach `km`.
 pub fn Railway.price_to(self, km: Int) -> Int {
+  claim result >= 0
+  claim if result <= @ore { @can_afford_track_to(km) }
+
   needed = max(km.ceil_div(section_km), @finished)
   @sections.value[@finished..needed].sum(ground => ground.price)
 }
@@ -63,14 +73,14 @@ pub fn Railway.add_ore(edit self, tonnes: Size) {
 }
 
 pub fn Railway.pay_for_job(edit self, tonnes: Size) {
-  require tonnes <= @ore
+  proved require tonnes <= @ore
 
   @ore -= tonnes
   @spent_on_jobs += tonnes
 }
 
 pub fn Railway.refund_job(edit self, tonnes: Size) {
-  require tonnes <= @spent_on_jobs
+  proved require tonnes <= @spent_on_jobs
 
   @ore += tonnes
   @spent_on_jobs -= tonnes

@@ -8,7 +8,7 @@ import ./railway { Railway }
 import ./sky { Sky, is_sun_up_at }
 import ./sunwatch { Sighting, Sunwatch }
 import ./vitals { Harm, Vitals, full }
-import ./workshop { Job, JobRefusal, Workshop }
+import ./workshop { Job, JobRefusal, Work, Workshop }
 
 // In km/h. Dawn's own top speed is 6.
 pub const top_speed = 10
@@ -70,6 +70,8 @@ pub type Town {
   claim @railway.mined == @mines.sum(mine => mine.lode.tonnes - mine.tonnes_left)
   // The railway charges for the ground that's on the map.
   claim @railway.sections.value == @land.sections
+  // Each finished job and the one in hand have cost exactly their price, and no other job anything.
+  claim @railway.spent_on_jobs == @workshop.cost()
 
 pub fn Town.new(take land: Land) -> Town {
   railway = Railway.new(land.sections)
@@ -160,7 +162,34 @@ fn Town.job_refusal(self, job: Job) -> JobRefusal? {
   none
 }
 
+// Whether the hold would pay for track to an ordinary lode beyond the town, or to the finish.
+spec fn Town.can_reach_more_ore(self) -> Bool {
+  @railway.can_afford_track_to(equator_km) or any lode in @land.lodes {
+    lode.km > @km() and not lode.is_lookout and @railway.can_afford_track_to(lode.km)
+  }
+}
+
 pub fn Town.order(edit self, job: Job) {
+  claim if fails { identical(self, old self) }
+
+  // It's refused just when the workshop is busy, the job is pointless or the ore can't be spared.
+  claim fails
+    == (old @workshop.in_hand is not none
+      or (old @workshop).has_fitted(job)
+      or (job is :patch and old @vitals.hull == full)
+      or (old self).spare_ore() < job.price)
+
+  // It takes the job's price, and leaves all of its hours to do.
+  claim if succeeds {
+    identical(self, Town { ..old self, railway: @railway, workshop: @workshop })
+      and @railway.ore == old @railway.ore - job.price
+      and @workshop.in_hand == Work { job, hours_left: job.hours }
+      and @workshop.finished == old @workshop.finished
+  }
+
+  // An order never strands the town.
+  claim if succeeds { @can_reach_more_ore() }
+
   if @job_refusal(job) is some(reason) { fail reason }
   @railway.pay_for_job(job.price)
   @workshop.start(job)
@@ -168,6 +197,11 @@ pub fn Town.order(edit self, job: Job) {
 
 // Returns the job that was in hand.
 pub fn Town.cancel_job(edit self) -> Job? {
+  claim identical(self, Town { ..old self, railway: @railway, workshop: @workshop })
+  claim @workshop.in_hand is none and @workshop.finished == old @workshop.finished
+  claim result == (old @workshop).in_hand?.job
+  claim @railway.ore == old @railway.ore + (result?.price else 0)
+
   job = try @workshop.cancel()
   @railway.refund_job(job.price)
   job
@@ -277,6 +311,18 @@ pub fn Town.pass_hour(edit self) -> List<Event> {
 }
 
 fn Town.finish_job(edit self, edit events: List<Event>) {
+  claim feats_in(events) == feats_in(old events)
+  claim identical(self, Town { ..old self, workshop: @workshop, mines: @mines, vitals: @vitals })
+  claim if old @workshop.in_hand is some(work) and work.hours_left == 0 {
+    @workshop.in_hand is none
+      and @workshop.finished == old @workshop.finished + [work.job]
+      and events == old events + [Event.finished(work.job)]
+      and @vitals.hull
+        == min(old @vitals.hull + if work.job is :patch { full / 10 } else { 0 }, full)
+  } else {
+    identical(self, old self) and events == old events
+  }
+
   job = @workshop.finish() else return
   match job {
     :patch => @vitals.patch()

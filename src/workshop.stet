@@ -17,6 +17,9 @@ pub type JobRefusal = busy | already_fitted | hull_whole | not_enough_ore
 pub data Work { job: Job, hours_left: Size }
 
 pub type Workshop { pub readonly in_hand: Work? = none, pub readonly finished: List<Job> = [] }
+  // No part is fitted twice, or paid for again.
+  claim @count(:tanks) <= 1 and @count(:drills) <= 1 and @count(:panels) <= 1
+  claim if @in_hand is some(work) { not @has_fitted(work.job) }
 
 pub fn Workshop.new() -> Workshop { Workshop {} }
 
@@ -31,8 +34,13 @@ pub fn Workshop.has_fitted(self, job: Job) -> Bool {
 // The town begins with one.
 pub fn Workshop.homes(self) -> Size { 1 + @count(:home) }
 
+// The price of the finished jobs and the one in hand.
+pub spec fn Workshop.cost(self) -> Int {
+  @finished.sum(job => job.price) + if @in_hand is some(work) { work.job.price } else { 0 }
+}
+
 pub fn Workshop.start(edit self, job: Job) {
-  require @in_hand is none
+  proved require @in_hand is none and not @has_fitted(job)
 
   @in_hand = Work { job, hours_left: job.hours }
 }
