@@ -72,6 +72,10 @@ pub type Town {
   claim @railway.sections.value == @land.sections
   // Each finished job and the one in hand have cost exactly their price, and no other job anything.
   claim @railway.spent_on_jobs == @workshop.cost()
+  // The lodes' rates double when Drills is finished, and at no other time.
+  claim every mine in @mines {
+    mine.rate == mine.lode.rate * if @workshop.count(:drills) > 0 { 2 } else { 1 }
+  }
 
 pub fn Town.new(take land: Land) -> Town {
   railway = Railway.new(land.sections)
@@ -143,6 +147,10 @@ pub fn Town.send_crew(edit self) -> Size {
     @crews.size == old @crews.size and every number, crew in old @crews {
       if number == result { crew.duty is :home } else { @crews[number] == crew }
     }
+  }
+
+  claim if succeeds {
+    @crews[result].air == if @workshop.count(:tanks) > 0 { 225 } else { 150 }
   }
 
   if @railway.next_section() is none { fail Refusal.track_complete }
@@ -248,6 +256,24 @@ spec fn reports_turns(before: [Crew], after: [Crew], events: [Event]) -> Bool {
   }
 }
 
+// What an hour does to the job in hand, for a town before and after it.
+spec fn has_worked_on_job(before: Town, after: Town) -> Bool {
+  (was, now) = (before.workshop, after.workshop)
+  work = was.in_hand else return now == was
+  life_support = 45 + 5 * was.count(:home)
+  digging = if after.activity is :mining { 15 } else { 0 }
+  has_advanced = after.km() == before.km() and before.vitals.power >= life_support + digging + 50
+  hours_left = work.hours_left - if has_advanced { 1 } else { 0 }
+  if hours_left == 0 and after.vitals.hull > 0 {
+    now.in_hand is none and now.finished == was.finished + [work.job]
+  } else {
+    now.in_hand is some(rest)
+      and rest.job == work.job
+      and rest.hours_left == hours_left
+      and now.finished == was.finished
+  }
+}
+
 // Returns what's worth telling the player. Once the game has ended, time stands still.
 pub fn Town.pass_hour(edit self) -> List<Event> {
   claim if (old self).outcome() is none { @hour == old @hour + 1 }
@@ -260,6 +286,14 @@ pub fn Town.pass_hour(edit self) -> List<Event> {
     patches = @workshop.count(:patch) - (old @workshop).count(:patch)
     @vitals.hull == min(damaged + patches * 10 * full / 100, full)
   }
+
+  // A job is finished once, and only after all its hours.
+  claim if (old self).outcome() is none { has_worked_on_job(old self, self) }
+
+  // The hour scores for the homes that the town began it with.
+  claim @score - old @score
+    == (1 + (old @workshop).count(:home))
+      * (@km() - old @km() + 1000 * (@double_sunrises - old @double_sunrises))
 
   // The town never backs up or exceeds its set speed, and it's rolling just if it moved.
   claim old @km() <= @km() <= old @km() + @speed
