@@ -1,8 +1,9 @@
 // These tests work out what the log should say from how the town changed, and not from its events.
 import ./app { App }
 import ./orbit
-import ./playing { app_with_every_stop, give_orders }
+import ./playing { app_with_every_stop, give_orders, is_harmed }
 import ./sunrise { sighting_by_rule }
+import ./workshop { Job }
 
 type Line = (Tone, Text)
 
@@ -61,9 +62,15 @@ fn sun_lines(before: Town, after: Town, celebrated: [Size]) -> List<Line> {
   lines
 }
 
+fn job_lines(before: Town, after: Town) -> List<Line> {
+  work = before.workshop.in_hand else return []
+  if after.workshop.in_hand is not none { return [] }
+  [(:notable, "Finished: {work.job.title}.")]
+}
+
 fn fate_lines(before: Town, after: Town) -> List<Line> {
   var lines = List<Line>()
-  if after.vitals.hull < before.vitals.hull and after.harm != before.harm {
+  if is_harmed(before, after) and after.harm != before.harm {
     lines.push(
       if after.vitals.heat == 10_000 {
         (:warning, "Overheating! The hull is warping. Get into the dark.")
@@ -91,6 +98,7 @@ fn pass_checked_hour(edit app: App) {
   expected = crew_lines(before, after)
     + stop_lines(before, after)
     + sun_lines(before, after, celebrated)
+    + job_lines(before, after)
     + fate_lines(before, after)
   expect app.log[logged..].sorted_by(entry => entry.text[..])
     == expected
@@ -150,4 +158,18 @@ test "the log names the map, each crew that sets out, and why one can't" {
   while app.town.vitals.power > 600 { app.pass_hour() }
   app.send_crew()
   expect last_line(app) == (:warning, "There isn't enough power to charge a rover.")
+}
+
+test "the log follows each job from its order, in a game that's being lost" {
+  job = each(Job.all)
+  var app = App.new(20)
+  app.change_speed(-4)
+  for _ in 0..30 { pass_checked_hour(edit app) }
+  app.order(job)
+  expect last_line(app) == (:routine, "Ordered: {job.title}, for {job.price} t.")
+  app.cancel_job()
+  expect last_line(app) == (:routine, "Cancelled: {job.title}, {job.price} t back.")
+  app.order(job)
+  while app.town.outcome() is none { pass_checked_hour(edit app) }
+  expect has_said(app, "Finished: {job.title}.")
 }

@@ -26,6 +26,12 @@ pub fn make_move(edit town: Town, move: Move) {
   }
 }
 
+// Whether an hour cost the hull anything. In the hour of a patch, the hull alone can't tell.
+pub fn is_harmed(before: Town, after: Town) -> Bool {
+  is_patched = after.workshop.count(:patch) > before.workshop.count(:patch)
+  if is_patched { after.harm is not none } else { after.vitals.hull < before.vitals.hull }
+}
+
 // Gives one hour's orders, as a simple pilot who knows only what the screen shows.
 pub fn steer(edit town: Town) {
   if town.vitals.power > 3000 and town.railway.km_ahead() < 900 and town.railway.can_pay() {

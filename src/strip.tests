@@ -1,7 +1,8 @@
 // These tests read the strip as a player would, and compare it with what then happens to the town.
-import ./playing { app_at_lookout, app_with_every_stop, play_hour }
+import ./playing { app_at_lookout, app_with_every_stop, is_harmed, play_hour }
 import ./reading { Cell, cells_of, is_dark, is_legible, is_red, is_sunny }
 import ./town { Town }
+import ./workshop { Job }
 
 // The rows have no titles, so each character is a cell.
 data Strip {
@@ -70,12 +71,12 @@ data Hour { town: Town, is_harmful: Bool, is_double_sunrise: Bool }
 fn play_out(take town: Town, days: Int = 16) -> List<Hour> {
   var hours = List<Hour>()
   while hours.size < days * 24 and town.outcome() is none {
-    (hull, double_sunrises) = (town.vitals.hull, town.double_sunrises)
+    before = copy town
     _ = town.pass_hour()
     hours.push(Hour {
       town,
-      is_harmful: town.vitals.hull < hull,
-      is_double_sunrise: town.double_sunrises > double_sunrises,
+      is_harmful: is_harmed(before, town),
+      is_double_sunrise: town.double_sunrises > before.double_sunrises,
     })
   }
 
@@ -222,6 +223,20 @@ test "the strip comes true in every hour of a game that's being lost" {
     _ = check_strip(app)
     app.pass_hour()
   }
+}
+
+test "so it does with each job in hand" {
+  job = each(Job.all)
+  var app = App.new(20)
+  app.run_for_it()
+  while job is :patch and app.town.harm is none { app.pass_hour() }
+  app.order(job)
+  while app.town.outcome() is none {
+    _ = check_strip(app)
+    app.pass_hour()
+  }
+
+  expect app.town.workshop.finished == [job]
 }
 
 fn pass_hours(edit app: App, hours: Int) {
