@@ -3,6 +3,8 @@
 ## Open questions
 - Once the track reaches the next lode, an order may leave too little ore for the next section. The
   ore then turns red, but the log warns of that only when a crew spends it. Should an order warn too?
+- With Drills a ★ lode is empty after 200 hours, so its stop can end, and the town roll on, before
+  the second sunrise. The forecast shows that, and `s` still waits. Should a ★ stop outlast its ore?
 
 ## Rules that must always hold
 1. The town is never on unfinished track.

@@ -18,6 +18,7 @@ It needs a terminal of at least 80 by 24. A lap takes about ten minutes at the m
 | `c` | Send a crew, for 6% of the battery |
 | ↑ ↓ | Choose a lode |
 | `m`, `+` `-` | Schedule or cancel a stop there, and change its hours |
+| `w` | Open the workshop, where `1` to `5` order a job and `x` cancels it |
 | Space, `1` `2` `3`, `.` | Pause, set the pace, or pass one hour |
 | `l`, `?`, `q` | The log, the help, and quit |
 
@@ -35,12 +36,40 @@ orders. Here the town could wait 31 hours, until the `r`, and its plan ends in a
 or to the finish, unharmed. It never says to run for a night that's coming anyway. If no other run
 would work, the strip says "no clean escape".
 
+## The workshop and the score
+The town begins with one home. Each km scores 1 for every home, and each double sunrise 1,000 for
+every home. Ore that the track doesn't need in order to reach the next ordinary lode is spare, and
+the workshop can spend it:
+
+| Key | Job | Ore | Hours | Effect |
+|-|-|-|-|-|
+| `1` | Patch | 40 t | 8 | Adds 10 points to the hull, up to 100% |
+| `2` | Tanks | 100 t | 24 | Crews sent afterward carry air for 225 hours, and not 150 |
+| `3` | Drills | 150 t | 24 | Every lode's rate doubles, for the same power |
+| `4` | Panels | 200 t | 36 | Sunlight gives 50% more power, and no more heat |
+| `5` | Home | 150 t | 24 | Adds a home, which takes another 0.05% of the battery each hour |
+
+It takes one job at a time, and works only while the town isn't moving, for 0.5% of the battery an
+hour. A large town may not last the night between two sunrises, so watch the forecast.
+
 ## What's proved
 - **Track.** The town is never on unfinished track, never backs up and never exceeds its set speed.
   That it does roll, and halts for its stops, is only tested.
 - **Ore.** All that leaves a lode reaches the hold. Each finished section has cost exactly the price
-  of its ground on the map, and every other tonne is in the hold, which is never in debt. No stop
-  outlasts its ore. The prices themselves, and that crews finish their work, are only tested.
+  of its ground on the map, and each finished job and the one in hand exactly theirs. Every other
+  tonne is in the hold, which is never in debt. No stop outlasts its ore. The prices themselves, and
+  that crews finish their work, are only tested.
+- **Orders.** After an order, the hold can still pay for track to the next ordinary lode, or to the
+  finish. An order is refused just when the workshop is busy, the part is fitted, a Patch finds the
+  hull whole or there's too little spare ore, and then the town is unchanged. Cancelling returns the
+  whole price. That no more ore is held back than the track needs, and which reason a refusal gives,
+  are only tested.
+- **Jobs.** A job starts with all its hours to do, and does one just when the town doesn't move and
+  has the power. It's finished once, at the end of the last, unless the town is wrecked. No part is
+  fitted twice. Crews set out with more air, and lodes have twice their rate, just when those jobs
+  are finished. What work, Panels and homes do to the battery is only tested.
+- **The score.** Each hour adds its km, and 1,000 for a double sunrise, for every home that the town
+  began the hour with.
 - **Crews.** A crew's safe time is exactly the hours of work that its spare air covers, in the sun
   and shade that are coming, if the town and the railhead stay where they are. A crew that begins
   an hour with none heads home however they move, and doesn't turn back. Every crew that's out has
@@ -62,12 +91,15 @@ would work, the strip says "no clean escape".
   the finish, and no others. Its words are only tested, and so is that a town that's told to "Wait
   for it..." gets its double sunrise by standing.
 - **The hull.** An hour of overheating costs 2% of it, one of blackout 1%, and any other nothing.
+  A finished Patch then adds 10 points, up to 100%, and nothing else mends it.
 
 These proofs take the sky as given, and stop short of the screen.
 
 ## What's only tested
 - The orbit agrees with a step-by-step model of gravity, and the sun backs up only near perihelion.
 - How the sky follows from the orbit and the rims, and what it does to power and heat.
+- The battery, the digging, the spare ore and each refusal agree with separate accounts, in every
+  hour of games with jobs. One lap with no jobs matches figures from before there was a workshop.
 - Crews in whole games. As the town and the railhead move, a safe time is worked out afresh each
   hour, so it isn't a countdown, and can jump when the work enters or leaves a shadow. Until the
   track is complete, no crew turns home with more than 3 hours showing.
@@ -76,9 +108,10 @@ These proofs take the sky as given, and stop short of the screen.
 - Every line of the log, with its words, its names and its tone, in a winning lap and in lost games.
   What it says of the sun is also tested on drawn journeys around both lookouts.
 - Which words and figures are red, on the strip, in the gauges and in the log.
-- The gauges, the lodes, the crews, the window on the sun, the keys, the pace and the question
-  before quitting. The side view is tested only for its track, its fireworks, some of its colors,
-  and where it puts crews, lodes, rims, floors and the light, on the lap and beyond both its ends.
+- The gauges, the lodes, the crews, the window on the sun, the workshop's page, the help, the
+  endings, the keys, the pace and the question before quitting. The side view is tested only for its
+  track, its fireworks, the town's size, some of its colors, and where it puts crews, lodes, rims,
+  floors and the light, on the lap and beyond both its ends.
 - Each lode more than pays for the track to the next.
 - A simple pilot wins on twelve maps, and on one that was tried, no fixed speed does.
 
