@@ -173,6 +173,8 @@ fn gets_respite(take town: Town) -> Bool {
     invariant identical(town_after(old town, hours), some(town))
       and is_unharmed_for(old town, hours)
     invariant town.harm is none
+
+    // The night has been unbroken so far.
     invariant every hour in 0..=hours {
       town_after(old town, hour) is some(later) and is_sheltered(later)
     }
