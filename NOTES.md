@@ -1,10 +1,7 @@
 # Notes
 
 ## Open questions
-- Once the track reaches the next lode, an order may leave too little ore for the next section. The
-  ore then turns red, but the log warns of that only when a crew spends it. Should an order warn too?
-- With Drills a ★ lode is empty after 200 hours, so its stop can end, and the town roll on, before
-  the second sunrise. The forecast shows that, and `s` still waits. Should a ★ stop outlast its ore?
+None.
 
 ## Rules that must always hold
 1. The town is never on unfinished track.
@@ -26,6 +23,8 @@
    survives.
 9. An order never takes ore that the track needs to reach the next lode.
 10. A job takes effect once, and only after all its hours.
+11. A crew that sets out by itself costs and does just what it would if I'd pressed `c` then.
+12. A game in which I never press `C` plays exactly as it would if there were no auto crews.
 
 ## Other rules
 - One lap of the equator wins, and a wrecked hull loses.
@@ -45,19 +44,31 @@
   than the ore needs, its hours pass even with no power, and then the town resumes its set speed.
 - A crew has air for 150 hours, or 225 if it's sent after Tanks is finished, and uses it three times
   as fast when it works in the sun. It waits at the railhead if there's no ore, and goes out again
-  only when it's sent. Every crew turns home within an hour of the track's completion.
+  only when it's sent, by `c` or by auto crews. Every crew turns home within an hour of the track's
+  completion.
+- Auto crews are off when a game begins, and only `C` on the bridge turns them on or off. The key
+  sends nobody, and logs "Auto crews on." or "Auto crews off." While they're on, the crews' heading
+  reads "Crew (auto)".
+- With auto crews on, the first crew that's home sets out at the very end of each hour, after any
+  finished job, even if it came home in that hour. The log reports it as it does for `c`, and says
+  nothing if nobody can go. All of these have to hold then:
+  - The game hasn't ended.
+  - The battery has at least 30%, before the crew's 6% is taken.
+  - There's a next section, and the hold has its price.
+  - There's less than 900 km of track ahead.
 - A crew's safe time is for the present railhead and town, so it shifts as they move. It isn't a
   countdown, and can fall by a day in one hour as the railhead leaves a shadow. It counts the drive
   out as work at the railhead. A crew that shows 0 hours turns home at once. One that shows up to 3
   may too, in an hour when another crew finishes a section.
 - A section is paid for when it's finished, and isn't worked on unless the hold has its price.
 - The forecast looks 16 days ahead, and as far as it takes for the time to linger. It counts the
-  crews that are out, and none that might be sent.
+  crews that are out and those that will set out by themselves, and none that `c` might send.
 - The time to linger considers only `r`. A run that gains less than its day of night is "no clean
   escape", even if it would put off the harm, or if another speed or crew would save the town.
 - Each ordinary lode holds more ore than the track to the next one costs.
 - Spare ore is the hold, less the price of the unfinished sections needed to reach the first lode
-  beyond the town, or the finish if there's none. The ★ lodes don't count.
+  beyond the town, or the finish if there's none. The ★ lodes don't count. An order that leaves too
+  little for the next section isn't warned of in the log.
 - A job is paid for when it's ordered. Cancelling returns its whole price, and loses its hours. With
   no job in hand, `x` does nothing.
 - A refused order changes nothing, and isn't logged. The workshop shows the first reason that
@@ -70,6 +81,7 @@
   town is wrecked.
 - Drills double the rate of the ★ lodes too, and shorten any stop that would outlast its ore. Panels
   add their 50% before the power is rounded.
+- A ★ stop ends with its ore, even before the second sunrise. `s` is the way to wait.
 - The log reports each job that's ordered, cancelled or finished.
 - The town in the picture grows at 2, 4 and 8 homes. Both endings show the score and the homes.
 - Red marks danger: under 6 hours until the last chance to run or a standing town's blackout, no
