@@ -1,6 +1,6 @@
 // Whole games, played well and badly.
 import ./land { Land }
-import ./playing { Move, make_move, steer }
+import ./playing { Move, job_wanted, make_move, steer }
 import ./town { Town }
 
 // These are worked out from the map and the README's prices, and not from the railway's accounts.
@@ -61,4 +61,20 @@ test "a game with no jobs plays exactly as it always has" {
 
   expect town.hour == 4221 and town.railway.ore == 3532
   expect total_power == 36_164_793 and total_heat == 6_484_768
+}
+
+// These figures were recorded before there were auto crews.
+test "so does a game of building in which auto crews are never turned on" {
+  var town = Town.new(Land.from_seed(20)), events = 0, total_power = 0, total_air = 0
+  for mine in 0..town.mines.size { town.schedule_stop(mine, 1000) }
+  while town.outcome() is none {
+    steer(edit town)
+    make_move(edit town, :order(job_wanted(town)))
+    events += town.pass_hour().size
+    total_power += town.vitals.power
+    total_air += town.crews.sum(crew => crew.air)
+  }
+
+  expect town.hour == 4221 and town.score == 149_804 and events == 441
+  expect total_power == 34_881_901 and total_air == 1_065_977
 }
