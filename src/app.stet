@@ -4,7 +4,6 @@ import ./forecast { Forecast, first_harm }
 import ./land { Land }
 import ./logbook { Entry }
 import ./town { Refusal, Town, top_speed }
-import ./words { crew_names }
 import ./workshop { Job, JobRefusal }
 
 // How long an hour on Mercury takes for the player.
@@ -88,7 +87,7 @@ pub fn App.send_crew(edit self) {
   }
 
   @forecast = Forecast.of(@town)
-  @log.push(Entry { hour: @town.hour, tone: :routine, text: "{crew_names[crew]}'s crew sets out." })
+  @log.push(Entry.of(:crew_set_out(crew), @town))
 }
 
 pub fn App.order(edit self, job: Job) {

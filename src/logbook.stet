@@ -23,6 +23,7 @@ fn describe(event: Event, town: Town) -> (Tone, Text) {
     :saw(:double_sunrise) => (:celebration, "★ DOUBLE SUNRISE! {festival(town.double_sunrises)} ★")
     :sun_reversed => (:notable, "The sun halts in the sky, and starts to back up.")
     :sun_resumed => (:notable, "The sun halts again, and turns forward.")
+    :crew_set_out(crew) => (:routine, "{crew_names[crew]}'s crew sets out.")
     :crew_turned(crew) => (:routine, "{crew_names[crew]}'s crew turns for home.")
     :crew_home(crew) => (:notable, "{crew_names[crew]}'s crew is home, and ready to go again.")
     :arrived(mine) => (:routine, "Drills down at {town.mines[mine].lode.name}.")

@@ -19,6 +19,10 @@ pub const crew_count = 3
 // What it takes from the battery to charge a rover and fill its air tanks.
 pub const dispatch_power = 600
 
+// An auto crew needs at least this much power, and less than this much track ahead.
+const auto_crew_power = full * 30 / 100
+const auto_crew_track_km = 900
+
 // What a double sunrise scores for each home. A km scores 1.
 const double_sunrise_points = 1000
 
@@ -31,6 +35,7 @@ pub type Event =
   | saw(Sighting)
   | sun_reversed
   | sun_resumed
+  | crew_set_out(crew: Size)
   | crew_turned(crew: Size)
   | crew_home(crew: Size)
   | arrived(mine: Size)
@@ -63,6 +68,7 @@ pub type Town {
   pub readonly double_sunrises: Size = 0,
   pub readonly score: Size = 0,
   pub speed: Speed = 4,
+  pub has_auto_crews: Bool = false,
 }
   // Every crew that's out has the air to drive home.
   claim every crew in @crews { crew.can_get_home(@railway.town_km) }
@@ -341,7 +347,21 @@ pub fn Town.pass_hour(edit self) -> List<Event> {
   if @vitals.hull > 0 { @finish_job(edit events) }
 
   if @outcome() is some(outcome) { events.push(:ended(outcome)) }
+  if @has_auto_crews { @send_crew_if_due(edit events) }
   events
+}
+
+fn Town.is_crew_due(self) -> Bool {
+  @outcome() is none
+    and @vitals.power >= auto_crew_power
+    and @railway.can_pay()
+    and @railway.km_ahead() < auto_crew_track_km
+}
+
+fn Town.send_crew_if_due(edit self, edit events: List<Event>) {
+  if not @is_crew_due() { return }
+  crew = @send_crew() catch _ { return }  // Nobody asked, so a refusal isn't reported.
+  events.push(:crew_set_out(crew))
 }
 
 fn Town.finish_job(edit self, edit events: List<Event>) {

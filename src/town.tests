@@ -1,5 +1,5 @@
 import ./forecast { Forecast }
-import ./land { Lode, Rim }
+import ./land { Ground, Lode, Rim }
 
 fn Town.pass_hours(edit self, hours: Int) -> List<Event> {
   var events = List<Event>()
@@ -235,4 +235,41 @@ test "a double sunrise scores 1,000 for every home, but not for one that's finis
   town.order(:home)
   for _ in 0..30 { _ = pass_sheltered_hour(edit town) }
   expect town.workshop.homes() == 2 and town.score == score
+}
+
+// Passes an hour with auto crews on, and returns whether the first crew set out in it.
+fn Town.sends_by_itself(edit self) -> Bool {
+  @has_auto_crews = true
+  has_set_out = @pass_hour().last() == :crew_set_out(0)
+  expect @crews.map(crew => crew.duty is not :home) == [has_set_out, false, false]
+  has_set_out
+}
+
+test "a crew sets out by itself if the hour ends with 899 km of track ahead, and not with 900" {
+  (speed, km_ahead, is_sent) = each((0, 901, false), (1, 900, false), (2, 899, true))
+  var town = stocked(Land.from_seed(20), 9, 910, 200)
+  town.speed = speed
+  expect town.sends_by_itself() == is_sent and town.railway.km_ahead() == km_ahead
+}
+
+test "a crew sets out by itself if the hour ends with 30% of the battery, and not with less" {
+  (power, left, is_sent) = each((3000, 2400, true), (2999, 2999, false))
+  var town = stocked(Land.flat(), 300, 300, 200)
+  town.vitals.power = power + 45
+  expect town.sends_by_itself() == is_sent and town.vitals.power == left
+}
+
+test "a crew sets out by itself only if the hold has the next section's price" {
+  (ground, price) = each((Ground.plain, 4), (Ground.floor, 5), (Ground.rim, 14))
+  shortfall = each(0, 1)
+  var map = Land.flat()
+  map.sections[80] = ground
+  var town = stocked(map, 0, 800, price - shortfall)
+  expect town.sends_by_itself() == (shortfall == 0)
+}
+
+test "once the track is complete, auto crews send nobody and report nothing" {
+  var town = stocked(Land.from_seed(20), 15_000, 15_330, 200)
+  town.has_auto_crews = true
+  expect town.pass_hours(2).is_empty() and town.crews.all(crew => crew.duty is :home)
 }
