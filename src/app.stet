@@ -90,6 +90,13 @@ pub fn App.send_crew(edit self) {
   @log.push(Entry.of(:crew_set_out(crew), @town))
 }
 
+pub fn App.toggle_auto_crews(edit self) {
+  @town.has_auto_crews = not @town.has_auto_crews
+  @forecast = Forecast.of(@town)
+  text = if @town.has_auto_crews { "Auto crews on." } else { "Auto crews off." }
+  @log.push(Entry { hour: @town.hour, tone: :routine, text })
+}
+
 pub fn App.order(edit self, job: Job) {
   @town.order(job)
   @forecast = Forecast.of(@town)

@@ -123,7 +123,7 @@ fn crew_status(crew: Crew, town: Town) -> Run {
 }
 
 pub fn crews(town: Town) {
-  ui.label("Crew", style: muted)
+  ui.label(if town.has_auto_crews { "Crew (auto)" } else { "Crew" }, style: muted)
   for number, crew in town.crews {
     line([run(crew_names[number].pad_end(5)), crew_status(crew, town)])
   }

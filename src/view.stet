@@ -163,6 +163,7 @@ fn take_orders(edit app: App) {
   if ui.is_pressed(:char('s')) { app.change_speed(-top_speed) }
   if ui.is_pressed(:char('r')) { app.run_for_it() }
   if ui.is_pressed(:char('c')) { app.send_crew() }
+  if ui.is_pressed(:char('C')) { app.toggle_auto_crews() }
   if ui.is_pressed(:up) { app.select(-1) }
   if ui.is_pressed(:down) { app.select(1) }
   if ui.is_pressed(:char('m')) { app.toggle_stop() }
