@@ -16,7 +16,7 @@ const leaving_question = "Leave the town?"
 
 const bridge_keys = [
   ("←→", "speed"),
-  ("c", "crew"),
+  ("c/C", "crew"),
   ("↑↓", "lode"),
   ("m", "stop"),
   ("+-", "hours"),
@@ -154,7 +154,9 @@ fn bridge(app: App, columns: Size, rows: Size) {
     for entry in app.log.last_items(log_rows) { dashboard.log_line(entry) }
   })
 
-  line(bridge_keys.flat_map(((key, action)) => [run(key), run(" {action} ", muted)]))
+  // The keys fill the narrowest screen, so there's no room for a space at either end.
+  keys = bridge_keys.flat_map(((key, action)) => [run(" "), run(key), run(" {action}", muted)])
+  line(keys[1..])
 }
 
 fn take_orders(edit app: App) {

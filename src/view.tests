@@ -312,7 +312,7 @@ test "a refused order changes nothing, and its reason goes when the workshop clo
 test "the bridge has room for all of its keys" {
   var player = on_map_20()
   expect row_of(player.press(""), "←→").trim()
-    == "←→ speed c crew ↑↓ lode m stop +- hours w workshop Space pause 123 pace ? help"
+    == "←→ speed c/C crew ↑↓ lode m stop +- hours w workshop Space pause 123 pace ? help"
 }
 
 test "a patch is put on after the harm of its last hour" {
@@ -568,5 +568,13 @@ test "no other key turns auto crews on or off, and nor does C away from the brid
   for keys in "{left} {right} {down} {up} s r c m + - 1 2 3 . w2Cxw ?C? lCl qC\r".split(' ') {
     _ = player.press(keys)
     expect player.app.town.has_auto_crews == is_on and player.app.page is :bridge
+  }
+}
+
+test "the help explains auto crews" {
+  var player = on_map_20()
+  screen = player.press("?")
+  for words in ["C   auto crews on or off", "30% power", "ore for the next section", "900 km"] {
+    expect screen.contains(words)
   }
 }

@@ -34,6 +34,13 @@ fn main() {
   terminal.add(".".bytes)
   wait_for(terminal, edit screen, "Day 1 01:00")
 
+  // The key line reaches the screen's very last cell, and a capital is a key of its own.
+  wait_for(terminal, edit screen, "123 pace ? help")
+  terminal.add("C".bytes)
+  wait_for(terminal, edit screen, "Crew (auto)")
+  terminal.add("C".bytes)
+  wait_for(terminal, edit screen, "Auto crews off.")
+
   // Left to itself, the town runs out of track in the sun.
   terminal.add("3".bytes)
   wait_for(terminal, edit screen, "Day 2")
