@@ -1,6 +1,6 @@
 // Whole games with jobs, checked against accounts that are kept apart from the town's own.
 import ./land { Land }
-import ./playing { Move, job_wanted, make_move, steer }
+import ./playing { Move, has_set_out, job_wanted, make_move, steer }
 import ./town { Event, Town }
 import ./workshop { Job, JobRefusal }
 
@@ -70,7 +70,9 @@ fn Accounts.pass_hour(edit self, edit town: Town) {
 
   sunlight = 650.0 * town.sky().light() * if @finished.has(:panels) { 1.5 } else { 1.0 }
   power = before.vitals.power + sunlight.round().to_int_clamped(0, 10_000) - drain
-  expect town.vitals.power == power.clamp(0, 10_000)
+  has_sent = before.has_auto_crews
+    and any at in 0..3 { has_set_out(before.crews[at], town.crews[at]) }
+  expect town.vitals.power == power.clamp(0, 10_000) - if has_sent { 600 } else { 0 }
 
   var hull = before.vitals.hull
     - if town.harm == :overheating { 200 } else if power < 0 { 100 } else { 0 }

@@ -1,5 +1,6 @@
 // Ways to play, for the tests of several modules.
 import ./app { App }
+import ./crew { Crew }
 import ./forecast { Forecast }
 import ./orbit
 import ./town { Speed, Town }
@@ -8,6 +9,7 @@ import ./workshop { Job }
 pub type Move =
   | set_speed(Speed)
   | send_crew
+  | toggle_auto_crews
   | schedule(hours: u8)
   | order(Job)
   | cancel_job
@@ -17,6 +19,7 @@ pub fn make_move(edit town: Town, move: Move) {
   match move {
     :set_speed(speed) => town.speed = speed
     :send_crew => _ = town.send_crew() catch _ {}
+    :toggle_auto_crews => town.has_auto_crews = not town.has_auto_crews
     :schedule(hours) => if town.next_mine() < town.mines.size {
       town.schedule_stop(town.next_mine(), Size(hours))
     }
@@ -32,12 +35,22 @@ pub fn is_harmed(before: Town, after: Town) -> Bool {
   if is_patched { after.harm is not none } else { after.vitals.hull < before.vitals.hull }
 }
 
+// Whether a crew set out as an hour ended. Any other that's out has used some air in that hour.
+pub fn has_set_out(before: Crew, after: Crew) -> Bool {
+  after.duty is :outbound and after.air >= before.air
+}
+
 // Gives one hour's orders, as a simple pilot who knows only what the screen shows.
 pub fn steer(edit town: Town) {
   if town.vitals.power > 3000 and town.railway.km_ahead() < 900 and town.railway.can_pay() {
     _ = town.send_crew() catch _ {}
   }
 
+  drive(edit town)
+}
+
+// The same pilot's orders, apart from sending crews.
+pub fn drive(edit town: Town) {
   sky = town.sky()
   wants_sun = town.vitals.power + town.vitals.heat < 9000
   town.speed = if wants_sun and sky.altitude < 0.3 {

@@ -1,9 +1,10 @@
 // Crews in whole games, where the town and the railhead move under them.
 import ./crew { Crew }
 import ./land { Land }
-import ./playing { Move, job_wanted, make_move, steer }
+import ./playing { Move, drive, has_set_out, job_wanted, make_move, steer }
 import ./sky { Sky }
-import ./town { Town }
+import ./town { Town, set_vitals, stocked }
+import ./vitals { Vitals }
 
 fn air_to_work(town: Town, km: Int, hour: Int) -> Int {
   if Sky.at(town.land.value, km, hour).light() > 0.0 { 3 } else { 1 }
@@ -21,6 +22,11 @@ fn safe_hours_by_trial(town: Town, crew: Crew) -> Int {
   }
 }
 
+// With auto crews, a shift can end and the crew's next one begin in the same hour.
+fn is_on_same_shift(was: Crew, crew: Crew) -> Bool {
+  crew.is_on_shift() and not has_set_out(was, crew)
+}
+
 // Passes an hour, and returns how many crews turned home in it.
 fn pass_checked_hour(edit town: Town) -> Int {
   if town.outcome() is not none { return 0 }
@@ -29,7 +35,7 @@ fn pass_checked_hour(edit town: Town) -> Int {
   for number, was in before.crews {
     if was.duty is :home { continue }
     crew = town.crews[number]
-    has_turned = was.is_on_shift() and not crew.is_on_shift()
+    has_turned = was.is_on_shift() and not is_on_same_shift(was, crew)
     expect events.count(event => event == :crew_turned(number)) == if has_turned { 1 } else { 0 }
     expect crew.air >= 4
     if was.is_on_shift() and town.railway.next_section() is not none {
@@ -47,7 +53,13 @@ fn check_hour_of_shift(before: Town, after: Town, number: Size) {
 
   // Another crew's new section can add an hour to the drive, and move the work into the sun.
   may_turn_early = safe <= 3 and after.railway.finished > before.railway.finished
-  if safe == 0 or not may_turn_early { expect crew.is_on_shift() == (safe > 0) }
+  if safe == 0 or not may_turn_early { expect is_on_same_shift(was, crew) == (safe > 0) }
+
+  if has_set_out(was, crew) {
+    // It had to get home first, with its reserve.
+    expect before.has_auto_crews and was.km - 40 <= after.km() and was.air - 1 >= 4
+    return
+  }
 
   if crew.duty is :waiting_for_ore { expect not after.railway.can_pay() }
   is_outside = crew.duty is :working | :waiting_for_ore
@@ -77,6 +89,26 @@ test "so does each crew in a game of building, with the larger tanks" {
   }
 
   expect most_air == 225
+}
+
+test "so does each crew in a lap with auto crews" {
+  var town = Town.new(Land.from_seed(20)), shifts = 0
+  for mine in 0..town.mines.size { town.schedule_stop(mine, 1000) }
+  town.has_auto_crews = true
+  while town.outcome() is none {
+    drive(edit town)
+    shifts += pass_checked_hour(edit town)
+  }
+
+  expect shifts > 40
+}
+
+test "beside the railhead, an auto crew turns, gets home and sets out again in one hour" {
+  var town = stocked(Land.flat(), 300, 300, 2000)
+  (town.speed, town.has_auto_crews) = (10, true)
+  _ = town.send_crew()
+  while pass_checked_hour(edit town) == 0 { set_vitals(edit town, Vitals {}) }
+  expect town.crews[0] == Crew.setting_out(town.km())
 }
 
 fn check_careless_play(seed: u32, moves: [Move]) {
