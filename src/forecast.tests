@@ -201,6 +201,36 @@ test "the time to linger is right all through a game of building" {
   }
 }
 
+test "so it is all through a lap with auto crews" {
+  var town = piloted(20, 0)
+  town.has_auto_crews = true
+  while town.outcome() is none {
+    playing.drive(edit town)
+    if town.hour % 23 == 0 { expect Forecast.of(town).linger == linger_by_trial(town) }
+    _ = town.pass_hour()
+  }
+}
+
+test "the time to linger counts the track that auto crews will lay" {
+  var town = Town.new(Land.flat())
+  _ = drive(edit town, 5, 60)
+  expect Forecast.of(town).linger is :until_overheating(_)
+  town.has_auto_crews = true
+  advice = Forecast.of(town).linger
+  expect advice is :then_run(_) and advice == linger_by_trial(town)
+}
+
+test "the time to linger counts the power that auto crews will take" {
+  var town = Town.new(Land.from_seed(20))
+  town.order(:home)
+  _ = drive(edit town, 10, 30)
+  town.has_auto_crews = true
+  set_vitals(edit town, Vitals { power: 3095 })
+
+  // One crew sets out. The town takes 95 an hour while the home is built, and then 50.
+  expect Forecast.of(town).linger == :until_blackout(24 + (3095 - 600 - 24 * 95) / 50)
+}
+
 test "the forecast warns of an hour's harm, even if a patch will make up for it" {
   var town = Town.new(Land.from_seed(20))
   expect drive(edit town, 0, 20)

@@ -1,7 +1,7 @@
 // These tests work out what the log should say from how the town changed, and not from its events.
 import ./app { App }
 import ./orbit
-import ./playing { app_with_every_stop, give_orders, is_harmed }
+import ./playing { app_with_every_stop, give_orders, has_set_out, is_harmed }
 import ./sunrise { sighting_by_rule }
 import ./workshop { Job }
 
@@ -11,11 +11,13 @@ fn crew_lines(before: Town, after: Town) -> List<Line> {
   var lines = List<Line>()
   for number, name in ["Ada", "Bepi", "Cleo"] {
     (was, crew) = (before.crews[number], after.crews[number])
-    if was.is_on_shift() and not crew.is_on_shift() {
+    is_sent = before.has_auto_crews and has_set_out(was, crew)
+    if is_sent { lines.push((:routine, "{name}'s crew sets out.")) }
+    if was.is_on_shift() and (is_sent or not crew.is_on_shift()) {
       lines.push((:routine, "{name}'s crew turns for home."))
     }
 
-    if was.duty is not :home and crew.duty is :home {
+    if was.duty is not :home and (is_sent or crew.duty is :home) {
       lines.push((:notable, "{name}'s crew is home, and ready to go again."))
     }
   }
@@ -130,6 +132,7 @@ test "so it does in every hour of a game that's being lost" {
   var app = if each(false, true) { app_with_every_stop(20) } else { App.new(20) }
   app.change_speed(each(-4, 0, 6))
   for _ in 0..each(0, 2, 3) { app.send_crew() }
+  if each(false, true) { app.toggle_auto_crews() }
   while app.town.outcome() is none { pass_checked_hour(edit app) }
   expect has_said(app, "The hull has failed")
 }
@@ -172,4 +175,15 @@ test "the log follows each job from its order, in a game that's being lost" {
   app.order(job)
   while app.town.outcome() is none { pass_checked_hour(edit app) }
   expect has_said(app, "Finished: {job.title}.")
+}
+
+test "the log follows each C, and a crew that comes home and goes straight back out" {
+  var app = app_with_every_stop(20)
+  app.change_speed(2)
+  app.toggle_auto_crews()
+  expect last_line(app) == (:routine, "Auto crews on.")
+  for _ in 0..144 { pass_checked_hour(edit app) }
+  expect last_line(app) == (:routine, "Ada's crew sets out.")
+  app.toggle_auto_crews()
+  expect last_line(app) == (:routine, "Auto crews off.")
 }

@@ -219,6 +219,7 @@ test "the strip comes true in every hour of a game that's being lost" {
   var app = App.new(7)
   app.change_speed(each(-4, 0, 6))
   for _ in 0..each(0, 3) { app.send_crew() }
+  if each(false, true) { app.toggle_auto_crews() }
   while app.town.outcome() is none {
     _ = check_strip(app)
     app.pass_hour()
