@@ -159,6 +159,10 @@ pub fn Town.send_crew(edit self) -> Size {
     @crews[result].air == if @workshop.count(:tanks) > 0 { 225 } else { 150 }
   }
 
+  claim if succeeds {
+    every number in 0..result { (old @crews)[number].duty is not :home }
+  }
+
   if @railway.next_section() is none { fail Refusal.track_complete }
   number = @crews.find_where(crew => crew.duty is :home) else fail Refusal.no_crew_home
   if @spare_power() < dispatch_power { fail Refusal.not_enough_power }
@@ -280,8 +284,68 @@ spec fn has_worked_on_job(before: Town, after: Town) -> Bool {
   }
 }
 
+// When auto crews send someone. As with `c`, the battery also has to cover life support.
+spec fn is_ready_for_crew(town: Town) -> Bool {
+  ground = town.land.sections.get(town.railway.finished) else return false
+  town.outcome() is none
+    and town.vitals.power * 100 >= 30 * full
+    and town.vitals.power >= 600 + 45 + 5 * town.workshop.count(:home)
+    and town.railway.ore >= ground.price
+    and town.railway.finished * 10 - town.km() < 900
+    and any crew in town.crews { crew.duty is :home }
+}
+
+// These two are for claims, which can't edit a town. Each is none if its call would fail or panic.
+fn after_plain_hour(town: Town) -> (Town, List<Event>)? {
+  var after = copy town
+  events = after.pass_plain_hour()
+  (after, events)
+}
+
+fn after_pressing_c(town: Town) -> (Town, Size)? {
+  var after = copy town
+  crew = after.send_crew() catch _ { return none }
+  (after, crew)
+}
+
 // Returns what's worth telling the player. Once the game has ended, time stands still.
 pub fn Town.pass_hour(edit self) -> List<Event> {
+  // Auto crews add one press of `c` when the town is ready for it, and otherwise nothing at all.
+  claim after_plain_hour(old self) is some((plain, plain_events))
+    and if old @has_auto_crews and is_ready_for_crew(plain) {
+      after_pressing_c(plain) is some((pressed, sent))
+        and identical(self, pressed)
+        and result == plain_events + [Event.crew_set_out(sent)]
+    } else {
+      identical(self, plain) and result == plain_events
+    }
+
+  claim @has_auto_crews == old @has_auto_crews
+  claim feats_in(result) == @feats() - (old self).feats()
+
+  // An auto crew never leaves the battery in the red, and never takes over a crew that's out.
+  claim after_plain_hour(old self) is some((plain, _))
+    and (@vitals.power == plain.vitals.power or @vitals.power >= full / 5)
+    and every number, out in plain.crews { out.duty is :home or @crews[number] == out }
+
+  var events = @pass_plain_hour()
+  if @has_auto_crews and @is_crew_due() {
+    crew = @send_crew() catch _ { return events }  // Nobody asked, so a refusal isn't reported.
+    events.push(:crew_set_out(crew))
+  }
+
+  events
+}
+
+fn Town.is_crew_due(self) -> Bool {
+  @outcome() is none
+    and @vitals.power >= auto_crew_power
+    and @railway.can_pay()
+    and @railway.km_ahead() < auto_crew_track_km
+}
+
+// All of an hour, up to the moment when a crew may set out by itself.
+fn Town.pass_plain_hour(edit self) -> List<Event> {
   claim if (old self).outcome() is none { @hour == old @hour + 1 }
   claim identical(@land, old @land)
   claim if (old self).outcome() is not none { identical(self, old self) }
@@ -347,21 +411,7 @@ pub fn Town.pass_hour(edit self) -> List<Event> {
   if @vitals.hull > 0 { @finish_job(edit events) }
 
   if @outcome() is some(outcome) { events.push(:ended(outcome)) }
-  if @has_auto_crews { @send_crew_if_due(edit events) }
   events
-}
-
-fn Town.is_crew_due(self) -> Bool {
-  @outcome() is none
-    and @vitals.power >= auto_crew_power
-    and @railway.can_pay()
-    and @railway.km_ahead() < auto_crew_track_km
-}
-
-fn Town.send_crew_if_due(edit self, edit events: List<Event>) {
-  if not @is_crew_due() { return }
-  crew = @send_crew() catch _ { return }  // Nobody asked, so a refusal isn't reported.
-  events.push(:crew_set_out(crew))
 }
 
 fn Town.finish_job(edit self, edit events: List<Event>) {
