@@ -16,6 +16,7 @@ It needs a terminal of at least 80 by 24. A lap takes about ten minutes at the m
 | ← → | Set the speed, from 0 to 10 km/h |
 | `s`, `r` | Stand still, or run at top speed and cancel every stop |
 | `c` | Send a crew, for 6% of the battery |
+| `C` | Turn auto crews on or off |
 | ↑ ↓ | Choose a lode |
 | `m`, `+` `-` | Schedule or cancel a stop there, and change its hours |
 | `w` | Open the workshop, where `1` to `5` order a job and `x` cancels it |
@@ -24,6 +25,10 @@ It needs a terminal of at least 80 by 24. A lap takes about ten minutes at the m
 
 A section of track is 10 km long. It costs 4 t of ore on a plain, 5 t on a crater's floor and 14 t
 through a rim.
+
+With auto crews on, the first crew that's home sets out at the end of each hour, as if you'd pressed
+`c`, so long as the battery has at least 30%, the hold has the next section's price and there's less
+than 900 km of track ahead. The forecast counts those crews.
 
 The forecast strip shows the days ahead, if you stay where you are and if you keep to your present
 orders. Here the town could wait 31 hours, until the `r`, and its plan ends in a flat battery:
@@ -72,10 +77,15 @@ hour. A large town may not last the night between two sunrises, so watch the for
   began the hour with.
 - **Crews.** A crew's safe time is exactly the hours of work that its spare air covers, in the sun
   and shade that are coming, if the town and the railhead stay where they are. A crew that begins
-  an hour with none heads home however they move, and doesn't turn back. Every crew that's out has
-  the air to reach the town, and none ever touches its reserve. Only a crew that's home can be sent,
-  for 6% of the battery. That no more air is held back than the drive and the reserve need is only
-  tested.
+  an hour with none heads home however they move, and doesn't turn back on the way. Every crew
+  that's out has the air to reach the town, and none ever touches its reserve. Only the first crew
+  that's home can be sent, for 6% of the battery. That no more air is held back than the drive and
+  the reserve need is only tested.
+- **Auto crews.** While they're on, an hour ends with exactly what one `c` would do to the town, just
+  when the game goes on, a crew is home, the battery has 30% and enough for `c`, the hold has the
+  next section's price and there's less than 900 km of track ahead. Otherwise, and whenever they're
+  off, nothing is added to the hour. Sending one never takes the battery under 20%. That the rest
+  of the hour is the same with them on or off, and that only `C` switches them, are only tested.
 - **The forecast.** It's always for the town as it is now, with the latest orders. Every hour of it
   comes true, if you stay or if you give no more orders: the place, the sky, the gauges, any harm
   and any double sunrise. How the strip draws it is only tested.
@@ -99,7 +109,9 @@ These proofs take the sky as given, and stop short of the screen.
 - The orbit agrees with a step-by-step model of gravity, and the sun backs up only near perihelion.
 - How the sky follows from the orbit and the rims, and what it does to power and heat.
 - The battery, the digging, the spare ore and each refusal agree with separate accounts, in every
-  hour of games with jobs. One lap with no jobs matches figures from before there was a workshop.
+  hour of games with jobs. One lap with no jobs matches figures from before there was a workshop,
+  and one with jobs matches figures from before there were auto crews.
+- Games with auto crews match, in every hour, a twin in which the player presses `c` instead.
 - Crews in whole games. As the town and the railhead move, a safe time is worked out afresh each
   hour, so it isn't a countdown, and can jump when the work enters or leaves a shadow. Until the
   track is complete, no crew turns home with more than 3 hours showing.
