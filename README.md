@@ -81,11 +81,12 @@ hour. A large town may not last the night between two sunrises, so watch the for
   that's out has the air to reach the town, and none ever touches its reserve. Only the first crew
   that's home can be sent, for 6% of the battery. That no more air is held back than the drive and
   the reserve need is only tested.
-- **Auto crews.** While they're on, an hour ends with exactly what one `c` would do to the town, just
-  when the game goes on, a crew is home, the battery has 30% and enough for `c`, the hold has the
-  next section's price and there's less than 900 km of track ahead. Otherwise, and whenever they're
-  off, nothing is added to the hour. Sending one never takes the battery under 20%. That the rest
-  of the hour is the same with them on or off, and that only `C` switches them, are only tested.
+- **Auto crews.** While they're on, an hour ends with exactly what one `c` would do to the town,
+  just when the game goes on, a crew is home, the battery has 30% and enough for `c`, the hold has
+  the next section's price and there's less than 900 km of track ahead. Otherwise, and whenever
+  they're off, nothing is added to the hour. Sending one never takes the battery under 20%. That the
+  rest of the hour is the same with them on or off, and that only `C` switches them, are only
+  tested.
 - **The forecast.** It's always for the town as it is now, with the latest orders. Every hour of it
   comes true, if you stay or if you give no more orders: the place, the sky, the gauges, any harm
   and any double sunrise. How the strip draws it is only tested.
