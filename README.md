@@ -38,8 +38,9 @@ orders. Here the town could wait 31 hours, until the `r`, and its plan ends in a
     On plan ░░░▒░░░░······················!!!!!!!!!!!!!!!!!!!!!!!!!!!!░░
 
 "Then run" means that pressing `r` at that hour takes the town back into the night for a whole day,
-or to the finish, unharmed. It never says to run for a night that's coming anyway. If no other run
-would work, the strip says "no clean escape".
+or to the finish, unharmed. It never says to run for a night that's coming anyway. If no run would
+work from the daylight that would overheat the town, the strip says "no clean escape". A town that's
+still in the night may yet gain time by leaving sooner.
 
 ## The workshop and the score
 The town begins with one home. Each km scores 1 for every home, and each double sunrise 1,000 for
@@ -58,53 +59,54 @@ It takes one job at a time, and works only while the town isn't moving, for 0.5%
 hour. A large town may not last the night between two sunrises, so watch the forecast.
 
 ## What's proved
+The proofs are about the town's rules. They take some things as given, which are only tested: the
+sky, what it does to power and heat, when the town overheats or blacks out, when the game ends, and
+the prices and hours above. They also stop short of the keys, the screen and the log's words.
+
 - **Track.** The town is never on unfinished track, never backs up and never exceeds its set speed.
   That it does roll, and halts for its stops, is only tested.
-- **Ore.** All that leaves a lode reaches the hold. Each finished section has cost exactly the price
-  of its ground on the map, and each finished job and the one in hand exactly theirs. Every other
-  tonne is in the hold, which is never in debt. No stop outlasts its ore. The prices themselves, and
-  that crews finish their work, are only tested.
-- **Orders.** After an order, the hold can still pay for track to the next ordinary lode, or to the
-  finish. An order is refused just when the workshop is busy, the part is fitted, a Patch finds the
-  hull whole or there's too little spare ore, and then the town is unchanged. Cancelling returns the
-  whole price. That no more ore is held back than the track needs, and which reason a refusal gives,
-  are only tested.
-- **Jobs.** A job starts with all its hours to do, and does one just when the town doesn't move and
-  has the power. It's finished once, at the end of the last, unless the town is wrecked. No part is
-  fitted twice. Crews set out with more air, and lodes have twice their rate, just when those jobs
-  are finished. What work, Panels and homes do to the battery is only tested.
+- **Ore.** All that leaves a lode reaches the hold. Each finished section, each finished job and the
+  job in hand has cost exactly its price. Every other tonne is in the hold, which is never in debt.
+  No stop outlasts its ore. Where and how fast the town digs, and that crews finish their work, are
+  only tested.
+- **Orders.** Just after you order a job, the hold can still pay for track to the next ordinary lode
+  (one with no ★), or to the finish. An order is refused exactly when the workshop is busy, the part
+  is fitted, a Patch finds the hull whole or there's too little spare ore. A refused order changes
+  nothing, and cancelling returns the whole price. That no more ore is held back than the track
+  needs, and which reason a refusal gives, are only tested.
+- **Jobs.** A job advances in each hour when the town doesn't move and has the power, and in no
+  other. It's finished once, after all its hours, unless the town is wrecked. No part is fitted
+  twice. Tanks gives later crews more air, and Drills doubles each lode's rate, from when the job is
+  finished and not before. What work, Panels and homes do to the battery is only tested.
 - **The score.** Each hour adds its km, and 1,000 for a double sunrise, for every home that the town
   began the hour with.
 - **Crews.** A crew's safe time is exactly the hours of work that its spare air covers, in the sun
-  and shade that are coming, if the town and the railhead stay where they are. A crew that begins
-  an hour with none heads home however they move, and doesn't turn back on the way. Every crew
-  that's out has the air to reach the town, and none ever touches its reserve. Only the first crew
-  that's home can be sent, for 6% of the battery. That no more air is held back than the drive and
-  the reserve need is only tested.
-- **Auto crews.** While they're on, an hour ends with exactly what one `c` would do to the town,
-  just when the game goes on, a crew is home, the battery has 30% and enough for `c`, the hold has
-  the next section's price and there's less than 900 km of track ahead. Otherwise, and whenever
-  they're off, nothing is added to the hour. Sending one never takes the battery under 20%. That the
-  rest of the hour is the same with them on or off, and that only `C` switches them, are only
-  tested.
+  and shade that are coming, if the town and the end of the track stay where they are. A crew that
+  begins an hour with no safe time turns for home, and doesn't turn back. Every crew that's out has
+  the air to reach the town without touching its reserve. Only the first crew that's home can be
+  sent, for 6% of the battery. That crews do drive out and get home, and hold back no more air than
+  they need, is only tested.
+- **Auto crews.** While they're on, an hour ends with exactly what one `c` would do, if the game
+  goes on, a crew is home, the battery has 30% and enough for `c`, the hold has the next section's
+  price and there's less than 900 km of track ahead. Otherwise, and whenever they're off, nothing is
+  added to the hour. Sending one leaves at least 20% of the battery, though the town may still black
+  out later. That the rest of the hour is the same with them on or off is only tested.
 - **The forecast.** It's always for the town as it is now, with the latest orders. Every hour of it
   comes true, if you stay or if you give no more orders: the place, the sky, the gauges, any harm
-  and any double sunrise. How the strip draws it is only tested.
-- **Lingering.** The town can stand unharmed for as long as the forecast says. If that names a harm,
-  it comes in the very next hour. If it says to run, the run gets its day of night, or finishes the
-  lap, unharmed. It names the last such chance in the daylight that would overheat the town, and
-  says "no clean escape" only if there's none. A run is top speed with no stops, and is followed for
-  16 days. What counts as night, and that `r` orders the run, are only tested.
-- **Double sunrises.** One is counted just when the sun comes up on the town, on a spot where it was
-  down an hour before and had been up in the last 16 days, unless the town's latest one came around
-  the same perihelion. A sunset is reported as a backward one just when the spot had had the sun in
-  those days, with the same exception. The log has one celebration for each double sunrise, one for
-  the finish, and no others. Its words are only tested, and so is that a town that's told to "Wait
-  for it..." gets its double sunrise by standing.
+  and any double sunrise. The "Plan:" line that sums it up, and slowing the game when harm is near,
+  are only tested.
+- **Lingering.** The town can stand unharmed for as long as the forecast says, and any harm that it
+  names comes in the very next hour. If it says "then run", top speed with no stops gets the town a
+  day of night, or to the finish, unharmed, and no later run would. It says "no clean escape" only
+  if no run would. But it considers only runs that begin in the daylight that would overheat the
+  town, and reach the night or the finish within 16 days.
+- **Double sunrises.** One is counted exactly when the sun comes up on the town, on a spot where it
+  was down an hour before and had been up in the last 16 days, but only once for each time that the
+  sun backs up. Until that one comes, the log says "Wait for it..." at a sunset exactly when the
+  spot has had the sun in those days. It celebrates each double sunrise once, the finish once, and
+  nothing else. That waiting does bring the double sunrise is only tested.
 - **The hull.** An hour of overheating costs 2% of it, one of blackout 1%, and any other nothing.
   A finished Patch then adds 10 points, up to 100%, and nothing else mends it.
-
-These proofs take the sky as given, and stop short of the screen.
 
 ## What's only tested
 - The orbit agrees with a step-by-step model of gravity, and the sun backs up only near perihelion.
@@ -125,7 +127,8 @@ These proofs take the sky as given, and stop short of the screen.
   endings, the keys, the pace and the question before quitting. The side view is tested only for its
   track, its fireworks, the town's size, some of its colors, and where it puts crews, lodes, rims,
   floors and the light, on the lap and beyond both its ends.
-- Each lode more than pays for the track to the next.
+- Each lode more than pays for the track to the next, counting the ★ lodes. On a few maps, that
+  isn't enough to reach the next ordinary lode (see REVIEWS.md).
 - A simple pilot wins on twelve maps, and on one that was tried, no fixed speed does.
 
 Indexes and arithmetic that the compiler couldn't prove safe are checked at run time, and the proofs
