@@ -47,3 +47,39 @@ These look deliberate, or no rule covers them, but each could cost a player. All
 In a copy, I made harm come late, left a sent crew at home, froze returning crews, let the town dig
 a lode from afar, ended the lap 100 km early, and halved the hours in "Plan: blackout in N". All 115
 claims still proved, and the tests caught each of the six. So those rules are only tested.
+
+## 2027-01-08, at 24567e9
+A second review of the same code, looking where the first didn't. I found no new bug. The one above
+is still open.
+
+### What I tried
+- The built program in a terminal: Ctrl-Z and `fg`, Ctrl-C, a hangup, pasted text, a held key,
+  resizing while time runs, reopening a scrolled log, and terminals with 16 colors or none.
+- Whether a map can be impossible. The tests' pilot, with auto crews, won on every map from 0 to
+  4,265, with both double sunrises.
+- Whether "Wait for it..." can let a town down. At every km around both ★ lodes on 100 maps, the sun
+  always came back, after at most 293 hours. That's within the 16 days that count.
+- 6,000 short games on map 20 with up to eight random orders, aimed at the gaps that NOTES.md names.
+  Nothing panicked, and no crew turned home with more than 3 hours showing. A safe time did fall by
+  40 hours in one hour, where NOTES.md speaks of a day.
+
+### For the owner to decide
+These follow NOTES.md, or no rule covers them, but each could cost a player. I saw each in the built
+program, on map 20. The numbers go on from the list above.
+
+7. **"No clean escape" can show when one `c` would give an escape.** Give no orders until hour 36.
+   The strip says "Overheats in 20h, no clean escape", in red, with every crew home. Press `c`, and
+   it says "Linger 13h, then run", and the town rolls on unharmed for ten days. This came up in 2,420
+   of the 6,000 games. Should the strip say to send a crew?
+8. **A stop can pass in a blackout, and the town then leaves the ore behind.** Press `r` at hour 14,
+   `c` at 56, `C` at 67 and `m` at 72. At hour 103 the log says "The stop at Zola ends, with 0 t
+   dug", as a routine line. The town sits on the lode for two more days, and rolls off its 302 t
+   when the sun comes. It's stranded at 700 km, "100 t short", and lost. Should a stop wait for
+   power, or the log warn?
+9. **The help's advice on the ★ lodes is safe only with one home.** Reach Ninety West on day 103,
+   turn auto crews off and wait. One home is unharmed, two lose 13% of the hull, and nine lose 77%.
+   The drills take power all the while, and a town that stands on ore can't turn them off. README.md
+   warns of "a large town", and the help doesn't warn at all.
+10. **A town that's wrecked as it reaches the finish has lost.** Stand at 15,320 km until the hull has
+    2%, and press `r`. The ending says "The town is lost" and "15,330 km in 179 days", and the log
+    doesn't mention the lap. NOTES.md doesn't say which ending wins a tie.
