@@ -18,6 +18,29 @@ test "so does a lode that's only a section or two from the finish" {
   check_lodes(each(2541, 12_519))
 }
 
+fn lode_at(seed: u32, km: Int) -> Lode {
+  Land.from_seed(seed).lodes.first_where(lode => lode.km == km) else panic("no lode at {km} km")
+}
+
+test "a lode pays for the track past a lookout that has taken the next one's place" {
+  mozart = lode_at(72, 546)
+  expect mozart.name == "Mozart" and mozart.rate == 23 and mozart.tonnes > 357
+  expect lode_at(98, 8291).tonnes > 379
+}
+
+test "the other lodes hold what they always have" {
+  (seed, name, tonnes) = each(
+    (72, "Munch", 242),
+    (72, "Tolstoj", 247),
+    (20, "Munch", 258),
+    (20, "Zola", 302),
+    (20, "Sor Juana", 211),
+  )
+
+  expect Land.from_seed(u32(seed)).lodes.first_where(lode => lode.name == name)?.tonnes == tonnes
+  expect lode_at(72, 1368).name == "Tolstoj"
+}
+
 test "rims are in order, and none shades a lookout" (seed: u32) {
   land = Land.from_seed(seed)
   expect land.rims.size >= 20 and land.rims.map(rim => rim.km).is_sorted()

@@ -1,7 +1,7 @@
 // A Session runs the view with no terminal.
 import extra/tui { Frame }
 import ./orbit
-import ./playing { app_with_every_stop, play_hour }
+import ./playing { app_with_every_stop, drive, play_hour }
 import ./reading { is_red }
 import ./town { Town }
 import ./vitals { Vitals }
@@ -14,8 +14,8 @@ const left = "\x1b[D"
 type Player { app: App, session: ui.Session }
 
 // Starts on the bridge, past the opening help.
-fn Player.new() -> Player {
-  var player = Player { app: App.new(1), session: ui.Session.new((80, 24)) }
+fn Player.new(seed: u32 = 1) -> Player {
+  var player = Player { app: App.new(seed), session: ui.Session.new((80, 24)) }
   _ = player.press("\r")
   player
 }
@@ -228,11 +228,7 @@ test "the screen shows the town as it is, all through a winning lap" {
   expect ending.contains("Score 17,330, with 1 home ")
 }
 
-fn on_map_20() -> Player {
-  var player = Player { app: App.new(20), session: ui.Session.new((80, 24)) }
-  _ = player.press("\r")
-  player
-}
+fn on_map_20() -> Player { Player.new(20) }
 
 test "the log names each of two crews as it turns, and as it gets home" {
   var player = on_map_20()
@@ -577,4 +573,31 @@ test "the help explains auto crews" {
   for words in ["C   auto crews on or off", "30% power", "ore for the next section", "900 km"] {
     expect screen.contains(words)
   }
+}
+
+// Passes an hour at the speed that the pilot would choose.
+fn Player.drive_for_hour(edit self) {
+  var wanted = copy @app.town
+  drive(edit wanted)
+  @app.change_speed(wanted.speed - @app.town.speed)
+  @app.pass_hour()
+  expect @app.town.outcome() is none
+}
+
+test "on map 72, a town that buys two homes has the ore to get from Mozart to Tolstoj" {
+  var player = Player.new(72)
+  expect player.app.town.mines[..4].map(mine => mine.lode.name)
+    == ["Munch", "Mozart", "Ninety East", "Tolstoj"]
+  _ = player.press("w5ws" + ".".repeat(12) + "rm{down}m")
+  while player.app.town.workshop.in_hand is not none or player.app.town.spare_ore() < 150 {
+    _ = player.pass_to(player.app.town.hour + 1)
+  }
+
+  expect player.app.town.km() == player.app.town.mines[0].lode.km
+  expect player.press("w5wC").contains("Home, 24h left")
+  while player.app.town.mines[1].tonnes_left > 0 { player.drive_for_hour() }
+  expect player.app.town.mines[0].tonnes_left == 0
+  expect row_of(player.press(""), "Score").contains(" t spare")
+  while player.app.town.railway.railhead_km() < 1368 { player.drive_for_hour() }
+  expect player.app.town.mines[2].tonnes_left == 800
 }
