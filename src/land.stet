@@ -42,7 +42,22 @@ pub fn Land.flat() -> Land {
   Land { sections: List.filled(section_count, Ground.plain), rims: [], lodes: [] }
 }
 
+// Whether the lode holds more than the track from it to `km` costs, with the sections at both ends.
+spec fn Lode.pays_for_track_to(self, km: Int, sections: [Ground]) -> Bool {
+  (first, end) = (@km / 10, (km + 9) / 10)
+  0 <= first <= end <= sections.size and sections[first..end].sum(ground => ground.price) < @tonnes
+}
+
+spec fn Lode.leads_on(self, land: Land) -> Bool {
+  @pays_for_track_to(equator_km, land.sections) or any next in land.lodes {
+    next.km > @km and not next.is_lookout and @pays_for_track_to(next.km, land.sections)
+  }
+}
+
 pub fn Land.from_seed(seed: u32) -> Land {
+  // No map is a dead end: each ordinary lode pays for the track to another, or to the finish.
+  claim every lode in result.lodes { lode.is_lookout or lode.leads_on(result) }
+
   var land = Land.flat(), rng = random.new(seed)
   land.add_craters(edit rng)
   land.add_lodes(edit rng)

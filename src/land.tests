@@ -41,6 +41,54 @@ test "the other lodes hold what they always have" {
   expect lode_at(72, 1368).name == "Tolstoj"
 }
 
+// Each ordinary lode, with the km and the price of the track to the next one, or to the finish.
+fn stretches(land: Land) -> List<(Lode, Int, Int)> {
+  ordinary = land.lodes.filter(lode => not lode.is_lookout)
+  List.filled_by(ordinary.size, index => {
+    (lode, next) = (ordinary[index], ordinary.get(index + 1)?.km else equator_km)
+    price = land.sections[lode.km / 10..next.ceil_div(10)].sum(ground => ground.price)
+    (lode, next - lode.km, price)
+  })
+}
+
+test "each ordinary lode more than pays for the track to the next ordinary one" (seed: u32) {
+  for (lode, _, price) in stretches(Land.from_seed(seed)) { expect lode.tonnes > price }
+}
+
+test "on every map that a random game can have, it holds 10% to 60% more" {
+  for seed in 0..10_000 {
+    for (lode, _, price) in stretches(Land.from_seed(u32(seed))) {
+      expect max(price * 110 / 100, price + 1) <= lode.tonnes <= max(price * 160 / 100, price + 1)
+    }
+  }
+}
+
+test "a lode that only just pays for a double stretch is left as it was" {
+  lode = lode_at(455_609, 8160)
+  expect lode.tonnes == 363 and stretches(Land.from_seed(455_609)).has((lode, 800, 361))
+}
+
+// This figure was recorded before a stretch of over 480 km had any ore added for it.
+test "those maps are as they always were, apart from the ore for a double stretch" {
+  var digest = 0
+  for seed in 0..10_000 {
+    land = Land.from_seed(u32(seed))
+    var numbers: List<Int> = land.sections.map(ground => Int(ground))
+    for rim in land.rims { numbers.extend([Int(rim.km), rim.meters]) }
+    for lode in land.lodes {
+      numbers.extend([lode_names.find(lode.name) else -1, lode.km, lode.rate])
+    }
+
+    for (lode, km, _) in stretches(land) {
+      if km <= 480 { numbers.push(lode.tonnes) }
+    }
+
+    for number in numbers { digest = (digest * 31 + number) % 1_000_000_007 }
+  }
+
+  expect digest == 361_978_874
+}
+
 test "rims are in order, and none shades a lookout" (seed: u32) {
   land = Land.from_seed(seed)
   expect land.rims.size >= 20 and land.rims.map(rim => rim.km).is_sorted()

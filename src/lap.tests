@@ -1,7 +1,8 @@
 // Whole games, played well and badly.
 import ./land { Land }
 import ./playing { Move, job_wanted, make_move, steer }
-import ./town { Town }
+import ./town { Town, set_vitals }
+import ./vitals { Vitals }
 
 // These are worked out from the map and the README's prices, and not from the railway's accounts.
 fn check_rules(town: Town) {
@@ -34,6 +35,34 @@ test "the rules hold in careless play" (seed: u32, moves: List<Move>) {
     make_move(edit town, move)
     check_rules(town)
   }
+}
+
+// The gauges are reset each hour, so only ore can stop this town, and it can always buy a patch.
+fn check_spendthrift_lap(seed: u32) {
+  var town = Town.new(Land.from_seed(seed))
+  town.has_auto_crews = true
+  for number in 0..town.mines.size {
+    if not town.mines[number].lode.is_lookout { town.schedule_stop(number, 1000) }
+  }
+
+  while town.outcome() is none {
+    set_vitals(edit town, Vitals { hull: 5000 })
+    make_move(edit town, :order(:patch))
+    town.speed = if town.workshop.in_hand is none { 10 } else { 0 }
+    _ = town.pass_hour()
+    is_held_up = town.activity is :out_of_track and town.railway.km_ahead() == 0
+    expect town.railway.can_pay() or not is_held_up
+  }
+
+  expect town.outcome() == :circled and town.railway.ore < 40
+}
+
+test "a town that empties each ordinary lode can spend all its spare ore, and finish" (seed: u32) {
+  check_spendthrift_lap(seed)
+}
+
+test "so it can where a lookout has taken a lode's place" {
+  check_spendthrift_lap(each(72, 98, 282, 522))
 }
 
 test "one fixed speed doesn't win, even with every crew out and every lode mined" {
