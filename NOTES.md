@@ -25,6 +25,8 @@ None.
 10. A job takes effect once, and only after all its hours.
 11. A crew that sets out by itself costs and does just what it would if I'd pressed `c` then.
 12. A game in which I never press `C` plays exactly as it would if there were no auto crews.
+13. On any map, a town that empties every ordinary lode and spends only spare ore is never stranded
+    for want of ore.
 
 ## Other rules
 - One lap of the equator wins, and a wrecked hull loses.
@@ -65,7 +67,9 @@ None.
   crews that are out and those that will set out by themselves, and none that `c` might send.
 - The time to linger considers only `r`. A run that gains less than its day of night is "no clean
   escape", even if it would put off the harm, or if another speed or crew would save the town.
-- Each ordinary lode holds more ore than the track to the next one costs.
+- Each ordinary lode holds more ore than the track to the next ordinary one costs, or to the finish
+  if there's none, counting the sections at both ends. The margin is drawn from 10% to 60%. On a
+  rare map, such as 455,609, one lode just before a ★ has less.
 - Spare ore is the hold, less the price of the unfinished sections needed to reach the first lode
   beyond the town, or the finish if there's none. The ★ lodes don't count. An order that leaves too
   little for the next section isn't warned of in the log.

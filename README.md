@@ -69,11 +69,13 @@ the prices and hours above. They also stop short of the keys, the screen and the
   job in hand has cost exactly its price. Every other tonne is in the hold, which is never in debt.
   No stop outlasts its ore. Where and how fast the town digs, and that crews finish their work, are
   only tested.
-- **Orders.** Just after you order a job, the hold can still pay for track to the next ordinary lode
-  (one with no ★), or to the finish. An order is refused exactly when the workshop is busy, the part
-  is fitted, a Patch finds the hull whole or there's too little spare ore. A refused order changes
-  nothing, and cancelling returns the whole price. That no more ore is held back than the track
-  needs, and which reason a refusal gives, are only tested.
+- **Lodes.** On every map, each ordinary lode (one with no ★) holds more than the track to the next
+  ordinary lode costs, or to the finish, counting the sections at both ends.
+- **Orders.** Just after you order a job, the hold can still pay for track to the next ordinary
+  lode, or to the finish. An order is refused exactly when the workshop is busy, the part is fitted,
+  a Patch finds the hull whole or there's too little spare ore. A refused order changes nothing, and
+  cancelling returns the whole price. That no more ore is held back than the track needs, and which
+  reason a refusal gives, are only tested.
 - **Jobs.** A job advances in each hour when the town doesn't move and has the power, and in no
   other. It's finished once, after all its hours, unless the town is wrecked. No part is fitted
   twice. Tanks gives later crews more air, and Drills doubles each lode's rate, from when the job is
@@ -127,8 +129,8 @@ the prices and hours above. They also stop short of the keys, the screen and the
   endings, the keys, the pace and the question before quitting. The side view is tested only for its
   track, its fireworks, the town's size, some of its colors, and where it puts crews, lodes, rims,
   floors and the light, on the lap and beyond both its ends.
-- Each lode more than pays for the track to the next, counting the ★ lodes. On a few maps, that
-  isn't enough to reach the next ordinary lode (see REVIEWS.md).
+- On maps 0 to 9,999, each ordinary lode's margin is 10% to 60%, give or take rounding. A town that
+  empties those lodes, and spends all its spare ore, has the ore to finish its lap.
 - A simple pilot wins on twelve maps, and on one that was tried, no fixed speed does.
 
 Indexes and arithmetic that the compiler couldn't prove safe are checked at run time, and the proofs

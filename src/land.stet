@@ -61,7 +61,13 @@ pub fn Land.from_seed(seed: u32) -> Land {
   var land = Land.flat(), rng = random.new(seed)
   land.add_craters(edit rng)
   land.add_lodes(edit rng)
+  land.top_up_lodes(edit rng)
   land
+}
+
+// Where the first ordinary lode beyond `km` is, or else the finish.
+pub fn Land.next_ordinary_km(self, km: Int) -> Int {
+  @lodes.first_where(lode => lode.km > km and not lode.is_lookout)?.km else equator_km
 }
 
 // A lookout is this far into the night at perihelion. There the first sunrise is too low to cook
@@ -94,16 +100,21 @@ fn Land.add_craters(edit self, edit rng: random.Rng) {
   }
 }
 
-// Each lode holds more than the track to the next one costs, so that no map is a dead end.
+fn Land.track_price(self, from_km: Int, to_km: Int) -> Int {
+  @sections[from_km / section_km..to_km.ceil_div(section_km)].sum(ground => ground.price)
+}
+
+fn with_margin(price: Int, edit rng: random.Rng) -> Size {
+  // Just before the finish, the price is so small that the margin could round down to nothing.
+  max(price * rng.between(110, 160) / 100, price + 1)
+}
+
 fn Land.add_lodes(edit self, edit rng: random.Rng) {
   var names = copy lode_names, km = rng.between(120, 180)
   rng.shuffle(edit names)
   while km < equator_km {
     next = min(km + rng.between(320, 480), equator_km)
-    price = @sections[km / section_km..next.ceil_div(section_km)].sum(ground => ground.price)
-
-    // Just before the finish, the price is so small that the margin could round down to nothing.
-    tonnes = max(price * rng.between(110, 160) / 100, price + 1)
+    tonnes = with_margin(@track_price(km, next), edit rng)
     @lodes.push(Lode { name: names[@lodes.size], km, tonnes, rate: rng.between(9, 24) })
     km = next
   }
@@ -111,4 +122,23 @@ fn Land.add_lodes(edit self, edit rng: random.Rng) {
   @lodes.retain(lode => lookouts.all(other => other.km != lode.km))
   @lodes.extend(lookouts)
   @lodes.sort_by(lode => lode.km)
+}
+
+// Where a lookout has taken a lode's place, the lode before it has two stretches to pay for.
+fn Land.top_up_lodes(edit self, edit rng: random.Rng) {
+  claim every lode in @lodes { lode.is_lookout or lode.leads_on(self) }
+
+  for number in 0..@lodes.size {
+    invariant @lodes.size == old @lodes.size and every at, was in old @lodes {
+      @lodes[at].km == was.km and @lodes[at].is_lookout == was.is_lookout
+    }
+
+    invariant every at in 0..number { @lodes[at].is_lookout or @lodes[at].leads_on(old self) }
+
+    lode = @lodes[number]
+    if lode.is_lookout { continue }
+    price = @track_price(lode.km, @next_ordinary_km(lode.km))
+    if lode.tonnes <= price { @lodes[number].tonnes = with_margin(price, edit rng) }
+    prove @lodes[number].leads_on(old self)
+  }
 }

@@ -110,8 +110,7 @@ fn Town.spare_power(self) -> Size { @vitals.spare_power(@workshop.homes()) }
 // The ore that the track doesn't need in order to reach the next ordinary lode, or else the finish.
 // It's negative if the hold falls short.
 pub fn Town.spare_ore(self) -> Int {
-  next = @land.lodes.first_where(lode => lode.km > @km() and not lode.is_lookout)
-  @railway.ore - @railway.price_to(next?.km else equator_km)
+  @railway.ore - @railway.price_to(@land.value.next_ordinary_km(@km()))
 }
 
 pub fn Town.schedule_stop(edit self, mine: Size, hours: Size) {
