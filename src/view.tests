@@ -601,3 +601,43 @@ test "on map 72, a town that buys two homes has the ore to get from Mozart to To
   while player.app.town.railway.railhead_km() < 1368 { player.drive_for_hour() }
   expect player.app.town.mines[2].tonnes_left == 800
 }
+
+fn Player.pause_at_fast_pace(edit self) {
+  expect @press("3 ").contains("PAUSED") and @app.pace is :fast
+}
+
+// The last word of the top row, after these keys.
+fn Player.pace_after(edit self, keys: Str) -> Text {
+  row_of(@press(keys), "Town of").words().last() else panic("the row has a title")
+}
+
+test "an order that brings harm near slows a paused game, and leaves it paused" {
+  (opening, hour, earlier, order, plan) = each(
+    ("", 10, "", "s", "Plan: overheating in 26h"),
+    ("rw5w", 30, "s", "C", "Plan: blackout in 31h"),
+    ("r", 30, "sc", "w2w", "Plan: blackout in 31h"),
+  )
+
+  var player = on_map_20()
+  _ = player.press(opening + ".".repeat(hour) + earlier)
+  player.pause_at_fast_pace()
+  expect player.press(order).contains(plan) and player.pace_after("") == "PAUSED"
+  expect player.pace_after(" ") == ">"
+  _ = player.wait(399ms)
+  expect player.app.town.hour == hour
+}
+
+test "it slows a running game too, and a faster pace that's chosen afterward stands" {
+  var player = on_map_20()
+  expect player.pace_after(".".repeat(10) + "3") == ">>>"
+  expect player.pace_after("s") == ">"
+  expect player.pace_after("3c") == ">>>" and player.app.is_in_danger()
+}
+
+test "an order that leaves harm far off keeps the pace" {
+  var player = on_map_20()
+  _ = player.pass_to(10)
+  player.pause_at_fast_pace()
+  expect player.press(right).contains("Plan: track ends, overheating in 4d 0h")
+  expect player.pace_after(" ") == ">>>"
+}
