@@ -26,13 +26,29 @@ pub type App {
   // The number of the mine whose stop the player is scheduling.
   pub readonly selected: Size = 0,
   pub page: Page = :help,
-  pub pace: Pace = :slow,
-  pub is_paused: Bool = true,
+  pub readonly pace: Pace = :slow,
+  pub readonly is_paused: Bool = true,
 }
   // The forecast is never out of date.
   claim identical(@forecast, Forecast.of(@town))
   // The log celebrates each double sunrise once, and otherwise only the finish.
   claim @log.count(entry => entry.tone is :celebration) == @town.feats()
+  // Harm never comes near without the game slowing, whatever brought it.
+  claim every method {
+    if shows_harm_soon(@forecast) and not shows_harm_soon(old @forecast) { @pace is :slow }
+  }
+  // Nothing else but a double sunrise overrules the player's pace.
+  claim every method except [play_at] {
+    @pace == old @pace
+      or (shows_harm_soon(@forecast) and not shows_harm_soon(old @forecast))
+      or @town.double_sunrises > old @town.double_sunrises
+  }
+  // Only the player pauses the game, or resumes it.
+  claim every method except [play_at, toggle_pause] { @is_paused == old @is_paused }
+
+spec fn shows_harm_soon(forecast: Forecast) -> Bool {
+  any ahead, prediction in forecast.as_planned { ahead < 36 and prediction.harm is not none }
+}
 
 pub fn App.new(seed: u32) -> App {
   town = Town.new(Land.from_seed(seed))
@@ -53,6 +69,10 @@ pub fn App.is_in_danger(self) -> Bool {
 pub fn App.is_celebrating(self) -> Bool {
   @log.last_where(each => each.tone is :celebration) is some(entry) and @town.hour < entry.hour + 24
 }
+
+pub fn App.play_at(edit self, pace: Pace) { (@pace, @is_paused) = (pace, false) }
+
+pub fn App.toggle_pause(edit self) { @is_paused = not @is_paused }
 
 pub fn App.pass_hour(edit self) {
   was_in_danger = @is_in_danger()

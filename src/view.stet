@@ -178,9 +178,9 @@ fn take_orders(edit app: App) {
   if ui.is_pressed(:char('?')) { app.page = :help }
   if ui.is_pressed(:char('l')) { app.page = :log }
   if ui.is_pressed(:char('w')) { app.page = :workshop(none) }
-  if ui.is_pressed(:char(' ')) { app.is_paused = not app.is_paused }
+  if ui.is_pressed(:char(' ')) { app.toggle_pause() }
   for pace in Pace.all {
-    if ui.is_pressed(:char(pace_key(pace))) { (app.pace, app.is_paused) = (pace, false) }
+    if ui.is_pressed(:char(pace_key(pace))) { app.play_at(pace) }
   }
 
   if ui.is_pressed(:char('.')) { app.pass_hour() }

@@ -641,3 +641,39 @@ test "an order that leaves harm far off keeps the pace" {
   expect player.press(right).contains("Plan: track ends, overheating in 4d 0h")
   expect player.pace_after(" ") == ">>>"
 }
+
+// This goes by what would happen to the town, and not by the forecast.
+fn is_harmed_within_36_hours(take town: Town) -> Bool {
+  for _ in 0..36 {
+    if town.outcome() is not none { return false }
+    _ = town.pass_hour()
+    if town.harm is not none { return true }
+  }
+
+  false
+}
+
+const order_keys = "{left} {right} {down} {up} s r c C m + - w1w w2w w3w w4w w5w wxw"
+
+data Turn { hours: u8, order: u8 }
+type Turns = List<Turn> where it.size <= 16
+
+// The keys that pass its hours one by one, and then give its order.
+fn Turn.keys(self) -> List<Text> {
+  orders = order_keys.words().list()
+  List.filled(Size(@hours % 16), Text(".")) + [Text(orders[@order % orders.size])]
+}
+
+test "in any game, the pace drops just when an hour or an order brings harm near" (
+  seed: u32,
+  turns: Turns,
+) {
+  var player = Player.new(seed)
+  for keys in turns.flat_map(turn => turn.keys()) {
+    was_near = is_harmed_within_36_hours(player.app.town)
+    _ = player.press("3 {keys}")
+    if player.app.town.outcome() is not none { return }
+    has_come_near = is_harmed_within_36_hours(player.app.town) and not was_near
+    expect player.pace_after(" ") == if has_come_near { ">" } else { ">>>" }
+  }
+}
