@@ -27,6 +27,7 @@ None.
 12. A game in which I never press `C` plays exactly as it would if there were no auto crews.
 13. On any map, a town that empties every ordinary lode and spends only spare ore is never stranded
     for want of ore.
+14. Harm never comes within 36 hours of my plan without the game slowing, whatever brought it.
 
 ## Other rules
 - One lap of the equator wins, and a wrecked hull loses.
@@ -93,8 +94,11 @@ None.
   harmed, a town with no track or power, too little ore for the next section or to reach the next
   lode, and the log's warnings.
 - Beyond either end of the lap, the side view shows the rims, shadows and lodes that are there.
-- The game starts paused. It drops to the slowest pace when planned harm comes within 36 hours as
-  time passes, and at a double sunrise. It waits behind the help, the log, the workshop and a
-  terminal that's too small.
+- The game starts paused. It waits behind the help, the log, the workshop and a terminal that's too
+  small.
+- It drops to the slowest pace at a double sunrise, and when time or any order, on the bridge or in
+  the workshop, brings planned harm within 36 hours ("in 35h" or less on the strip). A paused game
+  stays paused. A faster pace that I choose while harm is that near stands, until the next 36 hours
+  have been clear and harm comes near again.
 - Nothing is saved, so from a game's first hour until its end, `q` asks before it quits, on a screen
   of any size. Ctrl-C quits without asking.

@@ -61,8 +61,19 @@ pub fn App.new(seed: u32) -> App {
   App { seed, forecast: Forecast.of(town), town, log: [opening] }
 }
 
-pub fn App.is_in_danger(self) -> Bool {
-  first_harm(@forecast.as_planned) is some((_, hours)) and hours < warning_hours
+fn is_harm_near(forecast: Forecast) -> Bool {
+  claim result == shows_harm_soon(forecast)
+
+  first_harm(forecast.as_planned) is some((_, hours)) and hours < warning_hours
+}
+
+pub fn App.is_in_danger(self) -> Bool { is_harm_near(@forecast) }
+
+// Follows every change to the town, and slows the game if that has brought harm near.
+fn update_forecast(town: Town, edit forecast: Forecast, edit pace: Pace) {
+  was_near = is_harm_near(forecast)
+  forecast = Forecast.of(town)
+  if is_harm_near(forecast) and not was_near { pace = :slow }
 }
 
 // A celebration lasts for a day.
@@ -75,22 +86,21 @@ pub fn App.play_at(edit self, pace: Pace) { (@pace, @is_paused) = (pace, false) 
 pub fn App.toggle_pause(edit self) { @is_paused = not @is_paused }
 
 pub fn App.pass_hour(edit self) {
-  was_in_danger = @is_in_danger()
   events = @town.pass_hour()
-  @forecast = Forecast.of(@town)
+  update_forecast(@town, edit @forecast, edit @pace)
   @log.append(events.map(event => Entry.of(event, @town)))
   @selected = max(@selected, @town.next_mine())
-  if events.has(:saw(:double_sunrise)) or (@is_in_danger() and not was_in_danger) { @pace = :slow }
+  if events.has(:saw(:double_sunrise)) { @pace = :slow }
 }
 
 pub fn App.change_speed(edit self, change: Int) {
   @town.speed = (@town.speed + change).clamp(0, top_speed)
-  @forecast = Forecast.of(@town)
+  update_forecast(@town, edit @forecast, edit @pace)
 }
 
 pub fn App.run_for_it(edit self) {
   @town.run_for_it()
-  @forecast = Forecast.of(@town)
+  update_forecast(@town, edit @forecast, edit @pace)
 }
 
 table refusal_text(refusal: Refusal) -> Str {
@@ -106,20 +116,20 @@ pub fn App.send_crew(edit self) {
     return
   }
 
-  @forecast = Forecast.of(@town)
+  update_forecast(@town, edit @forecast, edit @pace)
   @log.push(Entry.of(:crew_set_out(crew), @town))
 }
 
 pub fn App.toggle_auto_crews(edit self) {
   @town.has_auto_crews = not @town.has_auto_crews
-  @forecast = Forecast.of(@town)
+  update_forecast(@town, edit @forecast, edit @pace)
   text = if @town.has_auto_crews { "Auto crews on." } else { "Auto crews off." }
   @log.push(Entry { hour: @town.hour, tone: :routine, text })
 }
 
 pub fn App.order(edit self, job: Job) {
   @town.order(job)
-  @forecast = Forecast.of(@town)
+  update_forecast(@town, edit @forecast, edit @pace)
   @log.push(Entry {
     hour: @town.hour,
     tone: :routine,
@@ -129,7 +139,7 @@ pub fn App.order(edit self, job: Job) {
 
 pub fn App.cancel_job(edit self) {
   job = @town.cancel_job() else return
-  @forecast = Forecast.of(@town)
+  update_forecast(@town, edit @forecast, edit @pace)
   @log.push(Entry {
     hour: @town.hour,
     tone: :routine,
@@ -151,5 +161,5 @@ pub fn App.toggle_stop(edit self) {
 pub fn App.lengthen_stop(edit self, hours: Int) {
   mine = @town.mines.get(@selected) else return
   @town.schedule_stop(@selected, max(mine.stop_hours + hours, 0))
-  @forecast = Forecast.of(@town)
+  update_forecast(@town, edit @forecast, edit @pace)
 }
