@@ -677,3 +677,12 @@ test "in any game, the pace drops just when an hour or an order brings harm near
     expect player.pace_after(" ") == if has_come_near { ">" } else { ">>>" }
   }
 }
+
+test "the help warns a town that has grown, as it tells it to wait at a ★ lode" {
+  var player = on_map_20()
+  expect words_of(player.press("?")).contains(words_of("""
+    Near days 23 and 111 the sun slows, stops and backs up. Reach the ★ lode a
+    week before, with a full battery, and wait there to see it rise twice.
+    But a town with more than one home may black out between the two sunrises.
+    """))
+}
