@@ -122,6 +122,13 @@ pub fn with_vitals(vitals: Vitals) -> Town { Town { ..Town.new(Land.flat()), vit
 
 pub fn set_vitals(edit town: Town, vitals: Vitals) { town.vitals = vitals }
 
+pub fn add_home(edit town: Town) {
+  town.railway.add_ore(Job.home.price)
+  town.railway.pay_for_job(Job.home.price)
+  town.workshop.start(:home)
+  while town.workshop.finish() is none { _ = town.workshop.work(full) }
+}
+
 // Passes an hour with the gauges reset, so that the town outlives any weather.
 pub fn pass_sheltered_hour(edit town: Town) -> List<Event> {
   town.vitals = Vitals {}

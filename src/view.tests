@@ -1,9 +1,10 @@
 // A Session runs the view with no terminal.
 import extra/tui { Frame }
+import ./land { Land }
 import ./orbit
 import ./playing { app_with_every_stop, drive, play_hour }
 import ./reading { is_red }
-import ./town { Town }
+import ./town { Town, add_home, parked, set_vitals }
 import ./vitals { Vitals }
 
 const up = "\x1b[A"
@@ -685,4 +686,25 @@ test "the help warns a town that has grown, as it tells it to wait at a ★ lode
     week before, with a full battery, and wait there to see it rise twice.
     But a town with more than one home may black out between the two sunrises.
     """))
+}
+
+test "a town that waits as the help says comes to no harm that the help doesn't warn of" (
+  seed: u32,
+  is_second: Bool,
+  added_homes: u8,
+) {
+  land = Land.from_seed(seed)
+  (number, day) = if is_second { (1, 111) } else { (0, 23) }
+  lookout = land.lodes.filter(lode => lode.is_lookout)[number]
+  var town = parked(land, lookout.km, (day - 1 - 7) * 24), has_sun_risen = false
+  for _ in 0..added_homes % 16 { add_home(edit town) }
+  set_vitals(edit town, Vitals { power: 10_000 })
+  while town.double_sunrises == 0 and town.outcome() is none {
+    _ = town.pass_hour()
+    has_sun_risen = has_sun_risen or town.sky().is_sun_up()
+    if town.harm is none { continue }
+    expect town.workshop.homes() > 1 and words_of(help).contains("more than one home")
+    expect town.harm == :blackout and words_of(help).contains("may black out")
+    expect has_sun_risen and words_of(help).contains("between the two sunrises")
+  }
 }
