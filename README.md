@@ -56,7 +56,7 @@ the workshop can spend it:
 | `5` | Home | 150 t | 24 | Adds a home, which takes another 0.05% of the battery each hour |
 
 It takes one job at a time, and works only while the town isn't moving, for 0.5% of the battery an
-hour. A large town may not last the night between two sunrises, so watch the forecast.
+hour. A town with more than one home may black out between two sunrises, so watch the forecast.
 
 ## What's proved
 The proofs are about the town's rules. They take some things as given, which are only tested: the
@@ -134,6 +134,8 @@ the prices and hours above. They also stop short of the keys, the screen and the
   floors and the light, on the lap and beyond both its ends.
 - On maps 0 to 9,999, each ordinary lode's margin is 10% to 60%, give or take rounding. A town that
   empties those lodes, and spends all its spare ore, has the ore to finish its lap.
+- A town with one home that waits at a ★ lode, as the help says, is unharmed. With up to 16 homes,
+  the only harm is the blackout that the help warns of.
 - A simple pilot wins on twelve maps, and on one that was tried, no fixed speed does.
 
 Indexes and arithmetic that the compiler couldn't prove safe are checked at run time, and the proofs
