@@ -708,3 +708,18 @@ test "a town that waits as the help says comes to no harm that the help doesn't 
     expect has_sun_risen and words_of(help).contains("between the two sunrises")
   }
 }
+
+test "declining to quit goes back to the workshop, which still says why it refused" {
+  var player = on_map_20()
+  screen = player.press(".3w1q\x1b")
+  expect screen.starts_with("The workshop") and screen.contains("The hull is whole.")
+  expect player.wait(5s) == screen and player.app.town.hour == 1
+}
+
+test "so it goes back to the help or the log, by any of three keys" {
+  (key, shown) = each(("?", "To begin:"), ("l", "The town's log"))
+  var player = on_map_20()
+  screen = player.press(".3{key}q" + each("\x1b", "\r", " "))
+  expect screen.contains(shown) and not screen.contains("Leave the town?")
+  expect player.wait(5s) == screen and player.app.town.hour == 1
+}
