@@ -723,3 +723,51 @@ test "so it goes back to the help or the log, by any of three keys" {
   expect screen.contains(shown) and not screen.contains("Leave the town?")
   expect player.wait(5s) == screen and player.app.town.hour == 1
 }
+
+// Asks to quit, and declines after some time and some keys that don't answer the question.
+fn Player.check_declining(edit self, size: (Int, Int), answer: Str) {
+  (app, screen) = (copy @app, @press(""))
+  @session.resize(size)
+  _ = @press("")
+  expect @press("q").contains("Leave the town?")
+  _ = @wait(5s)
+  expect @press(order_keys.replace(" ", "") + ".?l").contains("Leave the town?")
+  expect not @press(answer).contains("Leave the town?")
+  @session.resize((80, 24))
+  expect @press("") == screen and @app == app and not @session.has_quit()
+}
+
+test "declining to quit leaves any game as it was, on every page and size of screen" (
+  seed: u32,
+  turns: Turns,
+) {
+  var player = Player.new(seed)
+  _ = player.press(".3" + turns.flat_map(turn => turn.keys()).join(""))
+  if player.app.town.outcome() is not none { return }
+  for keys in ["", " ", " ?", "?l", "lw", "1"] {
+    _ = player.press(keys)
+    for size in [(80, 24), (120, 40), (79, 24), (20, 5)] {
+      for answer in ["\x1b", "\r", " "] { player.check_declining(size, answer) }
+    }
+  }
+}
+
+test "it leaves the log where it was scrolled to" {
+  var player = on_map_20()
+  expect not player.press("." + "C".repeat(40) + "l").contains("Map 20.")
+  expect player.press(up.repeat(40)).contains("Map 20.")
+  player.check_declining((80, 24), "\x1b")
+}
+
+test "it keeps the page if the terminal shrinks or grows while the question is up" {
+  (asked_at, answered_at) = each(((80, 24), (40, 10)), ((40, 10), (80, 24)))
+  var player = on_map_20()
+  screen = player.press(".3" + each("", "?", "l", "w1"))
+  for (size, keys) in [(asked_at, "q"), (answered_at, each("\x1b", "\r", " ")), ((80, 24), "")] {
+    player.session.resize(size)
+    _ = player.press("")
+    _ = player.press(keys)
+  }
+
+  expect player.press("") == screen
+}
