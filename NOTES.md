@@ -28,6 +28,7 @@ None.
 13. On any map, a town that empties every ordinary lode and spends only spare ore is never stranded
     for want of ore.
 14. Harm never comes within 36 hours of my plan without the game slowing, whatever brought it.
+15. Asking to quit and then declining leaves the game as it was.
 
 ## Other rules
 - One lap of the equator wins, and a wrecked hull loses.
@@ -102,3 +103,5 @@ None.
   have been clear and harm comes near again.
 - Nothing is saved, so from a game's first hour until its end, `q` asks before it quits, on a screen
   of any size. Ctrl-C quits without asking.
+- Esc, Enter or Space declines, and goes back to the page where I pressed `q`, even if the terminal
+  was too small meanwhile. The log keeps its place, unless a small terminal has hidden it.

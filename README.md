@@ -97,9 +97,9 @@ the prices and hours above. They also stop short of the keys, the screen and the
   comes true, if you stay or if you give no more orders: the place, the sky, the gauges, any harm
   and any double sunrise. The "Plan:" line that sums it up is only tested.
 - **The pace.** Whenever an hour or an order brings planned harm within 36 hours, where there was
-  none, the game drops to its slowest pace. Nothing else but a double sunrise overrules the pace that
-  you chose, and no hour or order pauses or resumes the game. That a double sunrise does slow it, and
-  how long an hour takes at each pace, are only tested.
+  none, the game drops to its slowest pace. Nothing else but a double sunrise overrules the pace
+  that you chose, and no hour or order pauses or resumes the game. That a double sunrise does slow
+  it, and how long an hour takes at each pace, are only tested.
 - **Lingering.** The town can stand unharmed for as long as the forecast says, and any harm that it
   names comes in the very next hour. If it says "then run", top speed with no stops gets the town a
   day of night, or to the finish, unharmed, and no later run would. It says "no clean escape" only

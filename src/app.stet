@@ -16,7 +16,7 @@ pub table Pace | hour: Duration {
 // Harm that's fewer than this many hours away slows the game down.
 const warning_hours = 36
 
-pub type Page = help | bridge | log | workshop(refusal: JobRefusal?) | leaving
+pub type Page = help | bridge | log | workshop(refusal: JobRefusal?)
 
 pub type App {
   pub readonly seed: u32,
@@ -26,6 +26,8 @@ pub type App {
   // The number of the mine whose stop the player is scheduling.
   pub readonly selected: Size = 0,
   pub page: Page = :help,
+  // Whether the question about quitting is up, in front of the page.
+  pub is_leaving: Bool = false,
   pub readonly pace: Pace = :slow,
   pub readonly is_paused: Bool = true,
 }

@@ -37,14 +37,14 @@ pub fn show(edit app: App) {
 
     if ui.is_pressed(:char('q')) {
       is_under_way = app.town.hour > 0 and app.town.outcome() is none
-      if is_under_way { app.page = :leaving } else { ui.quit() }
+      if is_under_way { app.is_leaving = true } else { ui.quit() }
     }
   })
 }
 
 // A dialog's border would take what little room there is.
 fn too_small_notice(edit app: App) {
-  if app.page is :leaving {
+  if app.is_leaving {
     ui.text(leaving_question)
     leaving_choices(edit app)
   } else {
@@ -58,18 +58,18 @@ fn current_page(edit app: App, columns: Size, rows: Size) {
     :help => help_page(edit app)
     :log => log_page(edit app)
     :workshop(refusal) => workshop_page(edit app, refusal)
-    :leaving => {
-      bridge(app, columns, rows)
-      ui.dialog("leaving", leaving_question, () => leaving_choices(edit app))
-    }
     :bridge => {
       bridge(app, columns, rows)
       if app.town.outcome() is some(outcome) {
         ending_dialog(edit app, outcome)
-      } else {
+      } else if not app.is_leaving {
         take_orders(edit app)
       }
     }
+  }
+
+  if app.is_leaving {
+    ui.dialog("leaving", leaving_question, () => leaving_choices(edit app))
   }
 }
 
@@ -114,7 +114,7 @@ fn workshop_page(edit app: App, refusal: JobRefusal?) {
 fn leaving_choices(edit app: App) {
   ui.text("The game isn't saved.")
   if ui.is_pressed(:char('q'), help: "quit") { ui.quit() }
-  if ui.is_pressed(:escape, help: "stay") or is_dismissed() { app.page = :bridge }
+  if ui.is_pressed(:escape, help: "stay") or is_dismissed() { app.is_leaving = false }
   ui.key_help()
 }
 

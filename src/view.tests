@@ -564,7 +564,8 @@ test "no other key turns auto crews on or off, and nor does C away from the brid
   if is_on { _ = player.press("C") }
   for keys in "{left} {right} {down} {up} s r c m + - 1 2 3 . w2Cxw ?C? lCl qC\r".split(' ') {
     _ = player.press(keys)
-    expect player.app.town.has_auto_crews == is_on and player.app.page is :bridge
+    expect player.app.town.has_auto_crews == is_on
+    expect player.app.page is :bridge and not player.app.is_leaving
   }
 }
 
