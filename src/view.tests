@@ -772,3 +772,37 @@ test "it keeps the page if the terminal shrinks or grows while the question is u
 
   expect player.press("") == screen
 }
+
+// The hour and the words of each line of the log that ends a stop.
+fn Player.stop_log(self) -> List<Text> {
+  @app.log
+    .filter(entry => entry.text.starts_with("The stop at"))
+    .map(entry => "{entry.hour} {entry.text}")
+}
+
+test "each of two stops at a lode ends with what's then left in it" {
+  var player = on_map_20()
+  _ = player.press("r+" + ".".repeat(13) + "s.+.")
+  expect player.stop_log() == [
+    "14 The stop at Munch ends, with 243 t left in the lode.",
+    "15 The stop at Munch ends, with 228 t left in the lode.",
+  ]
+}
+
+test "a stop that empties its lode ends with nothing left" {
+  var player = on_map_20()
+  _ = player.press("rm" + ".".repeat(31))
+  expect player.stop_log() == ["31 The stop at Munch ends, with 0 t left in the lode."]
+}
+
+test "a stop that passes in a blackout ends with everything left" {
+  var player = on_map_20()
+  for (hour, key) in [(14, "r"), (56, "c"), (67, "C"), (72, "m")] {
+    _ = player.pass_to(hour)
+    _ = player.press(key)
+  }
+
+  expect player.pass_to(103).contains("302 t left in the lode.")
+  expect player.app.town.harm == :blackout
+  expect player.stop_log() == ["103 The stop at Zola ends, with 302 t left in the lode."]
+}
