@@ -33,7 +33,7 @@ test "a refusal is logged once, however long the key is held" {
     == ["Cleo's crew sets out.", "Every crew is already out."]
 }
 
-test "the log tells what a stop dug, and how the sun went down" {
+test "the log tells what a stop left, and how the sun went down" {
   var app = App.new(1)
   app.change_speed(6)
   app.lengthen_stop(2)
@@ -42,7 +42,7 @@ test "the log tells what a stop dug, and how the sun went down" {
   expect app.log[1..].map(entry => entry.text) == [
     "We have outrun the sun.",
     "Drills down at {lode.name}.",
-    "The stop at {lode.name} ends, with {2 * lode.rate} t dug.",
+    "The stop at {lode.name} ends, with {lode.tonnes - 2 * lode.rate} t left in the lode.",
   ]
 }
 

@@ -36,10 +36,11 @@ fn stop_lines(before: Town, after: Town) -> List<Line> {
   var lines = List<Line>()
   for number, mine in after.mines {
     if before.mines[number].stop_hours == 0 or mine.lode.km != after.km() { continue }
-    (name, dug) = (mine.lode.name, mine.lode.tonnes - mine.tonnes_left)
+    name = mine.lode.name
+    left = before.mines[number].tonnes_left - (after.railway.mined - before.railway.mined)
     if after.km() > before.km() { lines.push((:routine, "Drills down at {name}.")) }
     if mine.stop_hours == 0 {
-      lines.push((:routine, "The stop at {name} ends, with {dug} t dug."))
+      lines.push((:routine, "The stop at {name} ends, with {left} t left in the lode."))
     }
   }
 
@@ -135,6 +136,26 @@ test "so it does in every hour of a game that's being lost" {
   if each(false, true) { app.toggle_auto_crews() }
   while app.town.outcome() is none { pass_checked_hour(edit app) }
   expect has_said(app, "The hull has failed")
+}
+
+data Stop { hours: u8, hours_after: u8 }
+type Stops = List<Stop> where it.size <= 8
+
+test "so it does for a town that stops at a lode again and again, and digs between stops" (
+  seed: u32,
+  has_drills: Bool,
+  stops: Stops,
+) {
+  var app = App.new(seed)
+  app.run_for_it()
+  app.lengthen_stop(1)
+  if has_drills { app.order(:drills) }
+  while app.town.km() < app.town.mines[0].lode.km { pass_checked_hour(edit app) }
+  app.change_speed(-10)
+  for stop in stops {
+    app.lengthen_stop(stop.hours % 4)
+    for _ in 0..stop.hours % 4 + stop.hours_after % 4 { pass_checked_hour(edit app) }
+  }
 }
 
 fn last_line(app: App) -> Line {
