@@ -46,6 +46,7 @@ None.
 - Speed costs more power for each km. On a low battery the town slows, and life support comes first.
 - The town digs whenever it's stopped on a lode, by the schedule or at speed 0. A stop is no longer
   than the ore needs, its hours pass even with no power, and then the town resumes its set speed.
+- When a stop's last hour passes, the log gives the ore that's then left in the lode.
 - A crew has air for 150 hours, or 225 if it's sent after Tanks is finished, and uses it three times
   as fast when it works in the sun. It waits at the railhead if there's no ore, and goes out again
   only when it's sent, by `c` or by auto crews. Every crew turns home within an hour of the track's

@@ -29,10 +29,7 @@ fn describe(event: Event, town: Town) -> (Tone, Text) {
     :arrived(mine) => (:routine, "Drills down at {town.mines[mine].lode.name}.")
     :stop_ended(mine) => {
       site = town.mines[mine]
-      (
-        :routine,
-        "The stop at {site.lode.name} ends, with {site.lode.tonnes - site.tonnes_left} t dug.",
-      )
+      (:routine, "The stop at {site.lode.name} ends, with {site.tonnes_left} t left in the lode.")
     }
     :out_of_track => (:warning, "Brakes on! This is the end of the finished track.")
     :out_of_ore => (:warning, "There isn't enough ore for the next section.")
