@@ -31,7 +31,8 @@ None.
 15. Asking to quit and then declining leaves the game as it was.
 
 ## Other rules
-- One lap of the equator wins, and a wrecked hull loses.
+- One lap of the equator wins, and a wrecked hull loses. A town that's wrecked as it reaches the
+  finish has lost.
 - The sun is up when its top edge clears the skyline. Power and heat follow how much of the disc
   shows and how near Mercury is to the sun, and a high sun heats more.
 - A double sunrise goes by the spot where the town ends the hour, however it got there. It's counted
@@ -62,20 +63,21 @@ None.
   - There's a next section, and the hold has its price.
   - There's less than 900 km of track ahead.
 - A crew's safe time is for the present railhead and town, so it shifts as they move. It isn't a
-  countdown, and can fall by a day in one hour as the railhead leaves a shadow. It counts the drive
-  out as work at the railhead. A crew that shows 0 hours turns home at once. One that shows up to 3
-  may too, in an hour when another crew finishes a section.
+  countdown, and can fall by more than a day in one hour as the railhead leaves a shadow. It counts
+  the drive out as work at the railhead. A crew that shows 0 hours turns home at once. One that
+  shows up to 3 may too, in an hour when another crew finishes a section.
 - A section is paid for when it's finished, and isn't worked on unless the hold has its price.
 - The forecast looks 16 days ahead, and as far as it takes for the time to linger. It counts the
   crews that are out and those that will set out by themselves, and none that `c` might send.
-- The time to linger considers only `r`. A run that gains less than its day of night is "no clean
-  escape", even if it would put off the harm, or if another speed or crew would save the town.
+- The time to linger considers only `r`, and only from daylight. A run that gains less than its day
+  of night is "no clean escape", even if it would put off the harm, or if another speed or crew
+  would save the town.
 - Each ordinary lode holds more ore than the track to the next ordinary one costs, or to the finish
   if there's none, counting the sections at both ends. The margin is drawn from 10% to 60%. On a
   rare map, such as 455,609, one lode just before a ★ has less.
 - Spare ore is the hold, less the price of the unfinished sections needed to reach the first lode
-  beyond the town, or the finish if there's none. The ★ lodes don't count. An order that leaves too
-  little for the next section isn't warned of in the log.
+  beyond the town, or the finish if there's none. The ★ lodes don't count, and it assumes that I'll
+  dig that lode. An order that leaves too little for the next section isn't warned of in the log.
 - A job is paid for when it's ordered. Cancelling returns its whole price, and loses its hours. With
   no job in hand, `x` does nothing.
 - A refused order changes nothing, and isn't logged. The workshop shows the first reason that

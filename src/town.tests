@@ -21,6 +21,14 @@ test "a town that stays put is cooked, and then nothing more happens" {
   expect town.hour < 100
 }
 
+test "a town that's wrecked as it reaches the finish has lost" {
+  (hull, outcome) = each((200, Outcome.wrecked), (201, Outcome.circled))
+  var town = parked(Land.flat(), equator_km - 1, 2 * orbit.year_hours + 24, track_km: 1)
+  (town.speed, town.vitals) = (1, Vitals { heat: full, hull })
+  expect town.pass_hour() == [:harmed(:overheating), :ended(outcome)]
+  expect town.km() == equator_km and town.outcome() == outcome
+}
+
 test "a town in the dark slows down as its battery dies, and the dawn revives it" {
   var town = Town.new(Land.flat())
   town.speed = 10
