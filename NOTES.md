@@ -74,7 +74,7 @@ None.
   would save the town.
 - Each ordinary lode holds more ore than the track to the next ordinary one costs, or to the finish
   if there's none, counting the sections at both ends. The margin is drawn from 10% to 60%. On a
-  rare map, such as 455,609, one lode just before a ★ has less.
+  rare map, such as 455,609, one lode just before a ★ has a smaller margin.
 - Spare ore is the hold, less the price of the unfinished sections needed to reach the first lode
   beyond the town, or the finish if there's none. The ★ lodes don't count, and it assumes that I'll
   dig that lode. An order that leaves too little for the next section isn't warned of in the log.

@@ -132,8 +132,9 @@ the prices and hours above. They also stop short of the keys, the screen and the
   endings, the keys, the pace and the question before quitting. The side view is tested only for its
   track, its fireworks, the town's size, some of its colors, and where it puts crews, lodes, rims,
   floors and the light, on the lap and beyond both its ends.
-- On maps 0 to 9,999, each ordinary lode's margin is 10% to 60%, give or take rounding. A town that
-  empties those lodes, and spends all its spare ore, has the ore to finish its lap.
+- On maps 0 to 9,999, each ordinary lode's margin is 10% to 60%, give or take rounding. On a sample
+  of maps, a town that empties those lodes, and spends all its spare ore, has the ore to finish its
+  lap.
 - A town with one home that waits at a ★ lode, as the help says, is unharmed. With up to 16 homes,
   the only harm is the blackout that the help warns of.
 - A simple pilot wins on twelve maps, and on one that was tried, no fixed speed does.

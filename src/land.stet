@@ -124,7 +124,8 @@ fn Land.add_lodes(edit self, edit rng: random.Rng) {
   @lodes.sort_by(lode => lode.km)
 }
 
-// Where a lookout has taken a lode's place, the lode before it has two stretches to pay for.
+// Where a lookout has taken a lode's place, the lode before it has two stretches to pay for. Its
+// new margin is drawn last, so that the rest of the map doesn't depend on it.
 fn Land.top_up_lodes(edit self, edit rng: random.Rng) {
   claim every lode in @lodes { lode.is_lookout or lode.leads_on(self) }
 

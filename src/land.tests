@@ -68,8 +68,8 @@ test "a lode that only just pays for a double stretch is left as it was" {
   expect lode.tonnes == 363 and stretches(Land.from_seed(455_609)).has((lode, 800, 361))
 }
 
-// This figure was recorded before a stretch of over 480 km had any ore added for it.
-test "those maps are as they always were, apart from the ore for a double stretch" {
+// This figure was recorded before any lode was topped up. Only a double stretch is over 480 km.
+test "the random maps are as they always were, apart from the ore for a double stretch" {
   var digest = 0
   for seed in 0..10_000 {
     land = Land.from_seed(u32(seed))
