@@ -12,37 +12,38 @@ None.
 4. The forecast comes true: the sun that it shows is the sun that I get, and I can linger for as
    long as it says. It counts the job in hand and its effects, and no job that might be ordered.
 5. The sun moves as Mercury's spin and orbit make it move, backing up only around perihelion.
-6. Every double sunrise is celebrated in the log, once, and nothing else is taken for one. The log
-   celebrates only where the sun really rises for a second time, and at most once for each time
-   that it backs up.
+6. Every double sunrise is celebrated in the log, once, and nothing else is taken for one. It goes
+   by the spot where the town ends the hour, however it got there, and needs all of these:
+   - The sun comes up on the town in that hour.
+   - On that spot, the sun was down an hour before.
+   - On that spot, it had already been up, within the last 16 days.
+   - The town hasn't yet had a double sunrise from this backing up of the sun.
 7. If I stand for as long as "Linger N, then run" says and then press `r`, the town gets back into
    the night and stays there for 24 hours, or finishes its lap, unharmed and with no more orders.
    A rim's shadow isn't night. N is the last hour at which that works. I'm never told to run if
    the night would come to the town anyway before it overheats.
-8. If the log says "Wait for it..." and I stand there, I get a double sunrise, so long as the town
-   survives.
+8. The log says "Wait for it..." just when the sun sets on the town and the last two conditions of
+   rule 6 hold. If I then stand there, I get a double sunrise, so long as the town survives.
 9. An order never takes ore that the track needs to reach the next lode.
 10. A job takes effect once, and only after all its hours.
 11. A crew that sets out by itself costs and does just what it would if I'd pressed `c` then.
-12. A game in which I never press `C` plays exactly as it would if there were no auto crews.
-13. On any map, a town that empties every ordinary lode and spends only spare ore is never stranded
+12. On any map, a town that empties every ordinary lode and spends only spare ore is never stranded
     for want of ore.
-14. Harm never comes within 36 hours of my plan without the game slowing, whatever brought it.
-15. Asking to quit and then declining leaves the game as it was.
+13. Harm never comes within 36 hours of my plan ("in 35h" or less on the strip) without the game
+    dropping to its slowest pace, whether time brought it or any order did, on the bridge or in the
+    workshop. A paused game stays paused. A faster pace that I choose while harm is that near
+    stands, until the next 36 hours have been clear and harm comes near again.
+14. Asking to quit and then declining, by Esc, Enter or Space, leaves the game as it was. I'm back
+    on the page where I pressed `q`, even if the terminal was too small meanwhile. The log keeps its
+    place, unless a small terminal has hidden it.
 
 ## Other rules
 - One lap of the equator wins, and a wrecked hull loses. A town that's wrecked as it reaches the
   finish has lost.
 - The sun is up when its top edge clears the skyline. Power and heat follow how much of the disc
   shows and how near Mercury is to the sun, and a high sun heats more.
-- A double sunrise goes by the spot where the town ends the hour, however it got there. It's counted
-  just when all of these hold, and any other sunrise is a plain one:
-  - The sun comes up on the town in that hour.
-  - On that spot, the sun was down an hour before.
-  - On that spot, it had already been up, within the last 16 days.
-  - The town hasn't yet had a double sunrise from this backing up of the sun.
-- When the sun sets on the town and the last two of those hold, the log says "Wait for it...". At
-  any other sunset it says that a rim hides the sun, or else that we have outrun it.
+- At a sunset with no "Wait for it...", the log says that a rim hides the sun, or else that we have
+  outrun it.
 - An hour of overheating costs 2% of the hull, and an hour of blackout 1%. Only a Patch mends it.
 - Speed costs more power for each km. On a low battery the town slows, and life support comes first.
 - The town digs whenever it's stopped on a lode, by the schedule or at speed 0. A stop is no longer
@@ -100,11 +101,6 @@ None.
 - Beyond either end of the lap, the side view shows the rims, shadows and lodes that are there.
 - The game starts paused. It waits behind the help, the log, the workshop and a terminal that's too
   small.
-- It drops to the slowest pace at a double sunrise, and when time or any order, on the bridge or in
-  the workshop, brings planned harm within 36 hours ("in 35h" or less on the strip). A paused game
-  stays paused. A faster pace that I choose while harm is that near stands, until the next 36 hours
-  have been clear and harm comes near again.
+- The game drops to its slowest pace at a double sunrise.
 - Nothing is saved, so from a game's first hour until its end, `q` asks before it quits, on a screen
   of any size. Ctrl-C quits without asking.
-- Esc, Enter or Space declines, and goes back to the page where I pressed `q`, even if the terminal
-  was too small meanwhile. The log keeps its place, unless a small terminal has hidden it.
