@@ -1,4 +1,4 @@
-// Ways to read a screen's colors, for the tests of several modules.
+// Ways to read a screen's words and colors, for the tests of several modules.
 import extra/tui { Color, Frame, Style }
 
 pub data Cell { char: Char, style: Style }
@@ -60,4 +60,13 @@ pub fn is_dark(color: Color) -> Bool { channels(color).all(level => level < 96) 
 pub fn is_legible(style: Style) -> Bool {
   (ink, background) = (channels(style.color), channels(style.background))
   any at in 0..3 { (ink[at] - background[at]).abs() >= 128 }
+}
+
+pub fn row_of(screen: Str, title: Str) -> Text {
+  screen.lines().first_where(row => row.starts_with(title)) else panic("there's no {title} row")
+}
+
+// The screen's text, with one space between words, and no gauges' bars.
+pub fn words_of(screen: Str) -> Text {
+  screen.replace("█", "").replace("░", "").words().list().join(" ")
 }

@@ -1,40 +1,10 @@
-// A Session runs the view with no terminal.
-import extra/tui { Frame }
 import ./land { Land }
 import ./orbit
 import ./playing { app_with_every_stop, drive, play_hour }
-import ./reading { is_red }
+import ./reading { is_red, row_of, words_of }
 import ./town { Town, add_home, parked, set_vitals }
+import ./view_tests/player { Player, Turns, down, left, on_map_20, order_keys, right, up }
 import ./vitals { Vitals }
-
-const up = "\x1b[A"
-const down = "\x1b[B"
-const right = "\x1b[C"
-const left = "\x1b[D"
-
-type Player { app: App, session: ui.Session }
-
-// Starts on the bridge, past the opening help.
-fn Player.new(seed: u32 = 1) -> Player {
-  var player = Player { app: App.new(seed), session: ui.Session.new((80, 24)) }
-  _ = player.press("\r")
-  player
-}
-
-// Returns the text on the screen after these keys.
-fn Player.press(edit self, keys: Str) -> Text {
-  @session.send_keys(keys)
-  @screen().text()
-}
-
-fn Player.screen(edit self) -> Frame {
-  @session.render((edit provider) => with ui.View = edit provider { show(edit @app) })
-}
-
-fn Player.wait(edit self, time: Duration) -> Text {
-  @session.advance(time)
-  @press("")
-}
 
 test "the keys set the speed, send a crew and schedule a stop" {
   var player = Player.new()
@@ -88,10 +58,6 @@ test "any keys can be pressed on a screen of any size" (columns: u8, rows: u8, c
 
   player.session.resize((Int(columns), Int(rows)))
   _ = player.press("")
-}
-
-fn row_of(screen: Str, title: Str) -> Text {
-  screen.lines().first_where(row => row.starts_with(title)) else panic("there's no {title} row")
 }
 
 test "the strip counts down the time to linger, and r then gets the town away" {
@@ -165,11 +131,6 @@ test "q quits at once before the first hour, and after the last" {
   expect player.session.has_quit()
 }
 
-// The screen's text, with one space between words, and no gauges' bars.
-fn words_of(screen: Str) -> Text {
-  screen.replace("█", "").replace("░", "").words().list().join(" ")
-}
-
 fn check_gauges(words: Str, town: Town) {
   (levels, railway) = (town.vitals, town.railway)
   stars = if town.double_sunrises > 0 { "★".repeat(town.double_sunrises) + " " } else { "" }
@@ -211,8 +172,7 @@ fn check_picture(screen: Str, app: App) {
 
 test "the screen shows the town as it is, all through a winning lap" {
   set_time_limit(120s)
-  var player = Player { app: app_with_every_stop(1), session: ui.Session.new((80, 24)) }
-  _ = player.press("\r")
+  var player = Player.of(app_with_every_stop(1))
   while player.app.town.outcome() is none {
     if player.app.town.hour % 11 == 0 {
       screen = player.press("")
@@ -228,8 +188,6 @@ test "the screen shows the town as it is, all through a winning lap" {
   expect ending.contains("You have circled Mercury!") and ending.contains("2 double sunrises")
   expect ending.contains("Score 17,330, with 1 home ")
 }
-
-fn on_map_20() -> Player { Player.new(20) }
 
 test "the log names each of two crews as it turns, and as it gets home" {
   var player = on_map_20()
@@ -272,13 +230,6 @@ test "the spare ore falls as the town reaches a lode, since the track then has t
   expect player.press("rm" + ".".repeat(12)).contains(" 200 t spare")
   expect player.press(".").contains(" 103 t spare") and player.app.town.km() == 122
   expect not is_red(player.screen(), "103 t spare")
-}
-
-// Returns the screen at that hour.
-fn Player.pass_to(edit self, hour: Size) -> Text {
-  screen = @press(".".repeat(hour - @app.town.hour))
-  expect @app.town.hour == hour
-  screen
 }
 
 test "digits and x leave the workshop open and the game paused, and four keys close it" {
@@ -460,12 +411,8 @@ fn shows_safe_time(screen: Str, name: Str, hours: Int) -> Bool {
   screen.lines().any(row => row.contains(name) and row.ends_with("safe {hours}h"))
 }
 
-// The hour and the words of each line of the log that's about crews, or refuses to send one.
-fn Player.crew_log(self) -> List<Text> {
-  @app.log
-    .filter(entry => entry.text.contains("crew") or entry.text.contains("a rover"))
-    .map(entry => "{entry.hour} {entry.text}")
-}
+// Each line of the log that's about crews, or refuses to send one, has one of these.
+const crew_words = ["crew", "a rover"]
 
 test "C sends nobody at once, and then one crew an hour until all are out" {
   var player = on_map_20()
@@ -479,7 +426,7 @@ test "C sends nobody at once, and then one crew an hour until all are out" {
   }
 
   _ = player.pass_to(4)
-  expect player.crew_log() == [
+  expect player.log_about(crew_words) == [
     "0 Auto crews on.",
     "1 Ada's crew sets out.",
     "2 Bepi's crew sets out.",
@@ -505,7 +452,7 @@ test "auto crews wait for 30% of the battery, and c doesn't" {
   _ = player.pass_to(77)
   expect player.app.town.vitals.power == 2404
   _ = player.pass_to(79)
-  expect player.crew_log() == [
+  expect player.log_about(crew_words) == [
     "36 Auto crews on.",
     "76 Ada's crew sets out.",
     "77 Bepi's crew sets out.",
@@ -514,7 +461,7 @@ test "auto crews wait for 30% of the battery, and c doesn't" {
 
   player = on_map_20()
   _ = player.press("r" + ".".repeat(36) + "sC.c")
-  expect player.crew_log() == ["36 Auto crews on.", "37 Ada's crew sets out."]
+  expect player.log_about(crew_words) == ["36 Auto crews on.", "37 Ada's crew sets out."]
 }
 
 test "auto crews wait in silence for ore" {
@@ -522,7 +469,7 @@ test "auto crews wait in silence for ore" {
   expect player.press("rmw4wC").contains("Ore  0 t")
   expect player.pass_to(14).contains("Ore  15 t")
   _ = player.pass_to(15)
-  expect player.crew_log()
+  expect player.log_about(crew_words)
     == ["0 Auto crews on.", "14 Ada's crew sets out.", "15 Bepi's crew sets out."]
 }
 
@@ -542,7 +489,7 @@ test "a crew can set out again in the hour that it comes home" {
   var player = on_map_20()
   expect player.press("m{down}mC{right}{right}").contains("Speed 6 km/h")
   screen = player.pass_to(144)
-  expect player.crew_log().last_items(2)
+  expect player.log_about(crew_words).last_items(2)
     == ["144 Ada's crew is home, and ready to go again.", "144 Ada's crew sets out."]
   expect shows_safe_time(screen, "Ada", 127) and player.app.town.vitals.power == 2628
   later = player.pass_to(170)
@@ -553,9 +500,9 @@ test "nobody sets out from a town that's just been lost, and the next game has a
   var player = on_map_20()
   _ = player.press("s" + ".".repeat(76) + "C")
   expect player.pass_to(77).contains("The town is lost")
-  expect player.crew_log() == ["76 Auto crews on."]
+  expect player.log_about(crew_words) == ["76 Auto crews on."]
   expect player.app.town.crews.all(crew => crew.duty is :home)
-  expect crews_heading(player.press("a\r.")) == "Crew" and player.crew_log().is_empty()
+  expect crews_heading(player.press("a\r.")) == "Crew" and player.log_about(crew_words).is_empty()
 }
 
 test "no other key turns auto crews on or off, and nor does C away from the bridge" {
@@ -578,12 +525,12 @@ test "the help explains auto crews" {
 }
 
 // Passes an hour at the speed that the pilot would choose.
-fn Player.drive_for_hour(edit self) {
-  var wanted = copy @app.town
+fn drive_for_hour(edit player: Player) {
+  var wanted = copy player.app.town
   drive(edit wanted)
-  @app.change_speed(wanted.speed - @app.town.speed)
-  @app.pass_hour()
-  expect @app.town.outcome() is none
+  player.app.change_speed(wanted.speed - player.app.town.speed)
+  player.app.pass_hour()
+  expect player.app.town.outcome() is none
 }
 
 test "on map 72, a town that buys two homes has the ore to get from Mozart to Tolstoj" {
@@ -597,20 +544,20 @@ test "on map 72, a town that buys two homes has the ore to get from Mozart to To
 
   expect player.app.town.km() == player.app.town.mines[0].lode.km
   expect player.press("w5wC").contains("Home, 24h left")
-  while player.app.town.mines[1].tonnes_left > 0 { player.drive_for_hour() }
+  while player.app.town.mines[1].tonnes_left > 0 { drive_for_hour(edit player) }
   expect player.app.town.mines[0].tonnes_left == 0
   expect row_of(player.press(""), "Score").contains(" t spare")
-  while player.app.town.railway.railhead_km() < 1368 { player.drive_for_hour() }
+  while player.app.town.railway.railhead_km() < 1368 { drive_for_hour(edit player) }
   expect player.app.town.mines[2].tonnes_left == 800
 }
 
-fn Player.pause_at_fast_pace(edit self) {
-  expect @press("3 ").contains("PAUSED") and @app.pace is :fast
+fn pause_at_fast_pace(edit player: Player) {
+  expect player.press("3 ").contains("PAUSED") and player.app.pace is :fast
 }
 
 // The last word of the top row, after these keys.
-fn Player.pace_after(edit self, keys: Str) -> Text {
-  row_of(@press(keys), "Town of").words().last() else panic("the row has a title")
+fn pace_after(edit player: Player, keys: Str) -> Text {
+  row_of(player.press(keys), "Town of").words().last() else panic("the row has a title")
 }
 
 test "an order that brings harm near slows a paused game, and leaves it paused" {
@@ -622,26 +569,26 @@ test "an order that brings harm near slows a paused game, and leaves it paused" 
 
   var player = on_map_20()
   _ = player.press(opening + ".".repeat(hour) + earlier)
-  player.pause_at_fast_pace()
-  expect player.press(order).contains(plan) and player.pace_after("") == "PAUSED"
-  expect player.pace_after(" ") == ">"
+  pause_at_fast_pace(edit player)
+  expect player.press(order).contains(plan) and pace_after(edit player, "") == "PAUSED"
+  expect pace_after(edit player, " ") == ">"
   _ = player.wait(399ms)
   expect player.app.town.hour == hour
 }
 
 test "it slows a running game too, and a faster pace that's chosen afterward stands" {
   var player = on_map_20()
-  expect player.pace_after(".".repeat(10) + "3") == ">>>"
-  expect player.pace_after("s") == ">"
-  expect player.pace_after("3c") == ">>>" and player.app.is_in_danger()
+  expect pace_after(edit player, ".".repeat(10) + "3") == ">>>"
+  expect pace_after(edit player, "s") == ">"
+  expect pace_after(edit player, "3c") == ">>>" and player.app.is_in_danger()
 }
 
 test "an order that leaves harm far off keeps the pace" {
   var player = on_map_20()
   _ = player.pass_to(10)
-  player.pause_at_fast_pace()
+  pause_at_fast_pace(edit player)
   expect player.press(right).contains("Plan: track ends, overheating in 4d 0h")
-  expect player.pace_after(" ") == ">>>"
+  expect pace_after(edit player, " ") == ">>>"
 }
 
 // This goes by what would happen to the town, and not by the forecast.
@@ -655,17 +602,6 @@ fn is_harmed_within_36_hours(take town: Town) -> Bool {
   false
 }
 
-const order_keys = "{left} {right} {down} {up} s r c C m + - w1w w2w w3w w4w w5w wxw"
-
-data Turn { hours: u8, order: u8 }
-type Turns = List<Turn> where it.size <= 16
-
-// The keys that pass its hours one by one, and then give its order.
-fn Turn.keys(self) -> List<Text> {
-  orders = order_keys.words().list()
-  List.filled(Size(@hours % 16), Text(".")) + [Text(orders[@order % orders.size])]
-}
-
 test "in any game, the pace drops just when an hour or an order brings harm near" (
   seed: u32,
   turns: Turns,
@@ -676,7 +612,7 @@ test "in any game, the pace drops just when an hour or an order brings harm near
     _ = player.press("3 {keys}")
     if player.app.town.outcome() is not none { return }
     has_come_near = is_harmed_within_36_hours(player.app.town) and not was_near
-    expect player.pace_after(" ") == if has_come_near { ">" } else { ">>>" }
+    expect pace_after(edit player, " ") == if has_come_near { ">" } else { ">>>" }
   }
 }
 
@@ -726,16 +662,16 @@ test "so it goes back to the help or the log, by any of three keys" {
 }
 
 // Asks to quit, and declines after some time and some keys that don't answer the question.
-fn Player.check_declining(edit self, size: (Int, Int), answer: Str) {
-  (app, screen) = (copy @app, @press(""))
-  @session.resize(size)
-  _ = @press("")
-  expect @press("q").contains("Leave the town?")
-  _ = @wait(5s)
-  expect @press(order_keys.replace(" ", "") + ".?l").contains("Leave the town?")
-  expect not @press(answer).contains("Leave the town?")
-  @session.resize((80, 24))
-  expect @press("") == screen and @app == app and not @session.has_quit()
+fn check_declining(edit player: Player, size: (Int, Int), answer: Str) {
+  (app, screen) = (copy player.app, player.press(""))
+  player.session.resize(size)
+  _ = player.press("")
+  expect player.press("q").contains("Leave the town?")
+  _ = player.wait(5s)
+  expect player.press(order_keys.replace(" ", "") + ".?l").contains("Leave the town?")
+  expect not player.press(answer).contains("Leave the town?")
+  player.session.resize((80, 24))
+  expect player.press("") == screen and player.app == app and not player.session.has_quit()
 }
 
 test "declining to quit leaves any game as it was, on every page and size of screen" (
@@ -748,7 +684,7 @@ test "declining to quit leaves any game as it was, on every page and size of scr
   for keys in ["", " ", " ?", "?l", "lw", "1"] {
     _ = player.press(keys)
     for size in [(80, 24), (120, 40), (79, 24), (20, 5)] {
-      for answer in ["\x1b", "\r", " "] { player.check_declining(size, answer) }
+      for answer in ["\x1b", "\r", " "] { check_declining(edit player, size, answer) }
     }
   }
 }
@@ -757,7 +693,7 @@ test "it leaves the log where it was scrolled to" {
   var player = on_map_20()
   expect not player.press("." + "C".repeat(40) + "l").contains("Map 20.")
   expect player.press(up.repeat(40)).contains("Map 20.")
-  player.check_declining((80, 24), "\x1b")
+  check_declining(edit player, (80, 24), "\x1b")
 }
 
 test "it keeps the page if the terminal shrinks or grows while the question is up" {
@@ -773,17 +709,10 @@ test "it keeps the page if the terminal shrinks or grows while the question is u
   expect player.press("") == screen
 }
 
-// The hour and the words of each line of the log that ends a stop.
-fn Player.stop_log(self) -> List<Text> {
-  @app.log
-    .filter(entry => entry.text.starts_with("The stop at"))
-    .map(entry => "{entry.hour} {entry.text}")
-}
-
 test "each of two stops at a lode ends with what's then left in it" {
   var player = on_map_20()
   _ = player.press("r+" + ".".repeat(13) + "s.+.")
-  expect player.stop_log() == [
+  expect player.log_about(["The stop at"]) == [
     "14 The stop at Munch ends, with 243 t left in the lode.",
     "15 The stop at Munch ends, with 228 t left in the lode.",
   ]
@@ -792,7 +721,8 @@ test "each of two stops at a lode ends with what's then left in it" {
 test "a stop that empties its lode ends with nothing left" {
   var player = on_map_20()
   _ = player.press("rm" + ".".repeat(31))
-  expect player.stop_log() == ["31 The stop at Munch ends, with 0 t left in the lode."]
+  expect player.log_about(["The stop at"])
+    == ["31 The stop at Munch ends, with 0 t left in the lode."]
 }
 
 test "a stop that passes in a blackout ends with everything left" {
@@ -804,5 +734,6 @@ test "a stop that passes in a blackout ends with everything left" {
 
   expect player.pass_to(103).contains("302 t left in the lode.")
   expect player.app.town.harm == :blackout
-  expect player.stop_log() == ["103 The stop at Zola ends, with 302 t left in the lode."]
+  expect player.log_about(["The stop at"])
+    == ["103 The stop at Zola ends, with 302 t left in the lode."]
 }
