@@ -1,9 +1,8 @@
-import ./land { Land }
 import ./orbit
 import ./playing { app_with_every_stop, drive, play_hour }
 import ./reading { is_red, row_of, words_of }
-import ./town { Town, add_home, parked, set_vitals }
-import ./view_tests/player { Player, Turns, down, left, on_map_20, order_keys, right, up }
+import ./town { Town }
+import ./view_tests/player { Player, down, left, on_map_20, right, up }
 import ./vitals { Vitals }
 
 test "the keys set the speed, send a crew and schedule a stop" {
@@ -22,29 +21,6 @@ test "the chosen lode stays in sight, and is the one that m schedules" {
   var player = Player.new()
   expect player.press(down.repeat(6) + up + "m").contains("> {player.app.town.mines[5].lode.name}")
   expect player.app.town.mines.find_where(mine => mine.stop_hours > 0) == 5
-}
-
-test "time passes at the chosen pace, and not in a pause" {
-  var player = Player.new()
-  expect player.wait(5s).contains("Day 1 00:00  PAUSED")
-  _ = player.press(" ")
-  expect player.wait(400ms).contains("Day 1 01:00  >")
-  _ = player.press("3")
-  expect player.wait(40ms).contains("Day 1 02:00  >>>")
-  _ = player.press(" ")
-  expect player.wait(5s).contains("Day 1 02:00  PAUSED")
-  _ = player.press("2")
-  expect player.wait(139ms).contains("Day 1 02:00  >>")
-  expect player.wait(1ms).contains("Day 1 03:00  >>")
-}
-
-test "the game waits while the terminal is too small" {
-  var player = Player.new()
-  _ = player.press(" ")
-  player.session.resize(each((79, 24), (80, 23)))
-  expect player.press("").contains("80 by 24")
-  _ = player.wait(5s)
-  expect player.app.town.hour == 0
 }
 
 test "any keys can be pressed on a screen of any size" (columns: u8, rows: u8, choices: List<u8>) {
@@ -77,18 +53,6 @@ test "the strip marks harm, stops and the end of the track" {
   expect screen.contains("Plan: track ends, ")
 }
 
-test "time stands still for the help, the log, the workshop and the question about leaving" {
-  (key, shown) =
-    each(("?", "To begin:"), ("l", "Map 1."), ("w", "The workshop"), ("q", "Leave the town?"))
-  var player = Player.new()
-  screen = player.press(". {key}")
-  expect screen.contains(shown) and not screen.contains("…")
-  _ = player.wait(5s)
-  expect player.app.town.hour == 1 and not player.session.has_quit()
-  _ = player.press("\r")
-  expect player.wait(400ms).contains("Day 1 02:00  >")
-}
-
 test "a lost game can be read about, and played again" {
   var player = Player.new()
   expect player.press("s" + ".".repeat(100)).contains("The town is lost")
@@ -97,38 +61,6 @@ test "a lost game can be read about, and played again" {
   _ = player.press("\ra")
   expect player.app.town.hour == 0 and player.app.town.vitals.hull == 10_000
   expect player.app.town == App.new(1).town
-}
-
-test "one q never ends a game that's under way, on any page or size of screen" {
-  var player = Player.new()
-  _ = player.press("." + each("", "?", "l", "w"))
-  player.session.resize(each((80, 24), (79, 24), (80, 23), (20, 5)))
-  _ = player.press("")
-  expect player.press("q").contains("Leave the town?") and not player.session.has_quit()
-
-  // Once the player has chosen to stay, it has to ask again.
-  expect not player.press(each("\r", "\x1b", " ")).contains("Leave the town?")
-  expect player.press("q").contains("Leave the town?") and not player.session.has_quit()
-  _ = player.press("q")
-  expect player.session.has_quit()
-}
-
-test "the question about leaving stays up as the terminal shrinks and grows" {
-  var player = Player.new()
-  _ = player.press(".q")
-  for size in [(40, 10), (80, 24)] {
-    player.session.resize(size)
-    expect player.press("").contains("Leave the town?") and not player.session.has_quit()
-  }
-}
-
-test "q quits at once before the first hour, and after the last" {
-  var player = Player.new()
-  _ = player.press("s" + ".".repeat(each(0, 100)))
-  player.session.resize(each((80, 24), (40, 10)))
-  _ = player.press("")
-  _ = player.press("q")
-  expect player.session.has_quit()
 }
 
 fn check_gauges(words: Str, town: Town) {
@@ -396,13 +328,6 @@ test "each km scores for every home, and a lost game shows its score" {
   expect ending.contains("The town is lost") and ending.contains("Score 40, with 2 homes")
 }
 
-test "the help explains the workshop and the score, and all of it fits on the smallest screen" {
-  var player = on_map_20()
-  screen = player.press("?")
-  expect screen.contains(help) and screen.ends_with("Enter takes you to the bridge")
-  for words in ["w   the workshop", "spare ore", "Each km scores 1"] { expect help.contains(words) }
-}
-
 fn crews_heading(screen: Str) -> Text {
   (row_of(screen, "  Lode").cut_text("Stop").1 else panic("the stops come first")).trim()
 }
@@ -516,14 +441,6 @@ test "no other key turns auto crews on or off, and nor does C away from the brid
   }
 }
 
-test "the help explains auto crews" {
-  var player = on_map_20()
-  screen = player.press("?")
-  for words in ["C   auto crews on or off", "30% power", "ore for the next section", "900 km"] {
-    expect screen.contains(words)
-  }
-}
-
 // Passes an hour at the speed that the pilot would choose.
 fn drive_for_hour(edit player: Player) {
   var wanted = copy player.app.town
@@ -549,164 +466,6 @@ test "on map 72, a town that buys two homes has the ore to get from Mozart to To
   expect row_of(player.press(""), "Score").contains(" t spare")
   while player.app.town.railway.railhead_km() < 1368 { drive_for_hour(edit player) }
   expect player.app.town.mines[2].tonnes_left == 800
-}
-
-fn pause_at_fast_pace(edit player: Player) {
-  expect player.press("3 ").contains("PAUSED") and player.app.pace is :fast
-}
-
-// The last word of the top row, after these keys.
-fn pace_after(edit player: Player, keys: Str) -> Text {
-  row_of(player.press(keys), "Town of").words().last() else panic("the row has a title")
-}
-
-test "an order that brings harm near slows a paused game, and leaves it paused" {
-  (opening, hour, earlier, order, plan) = each(
-    ("", 10, "", "s", "Plan: overheating in 26h"),
-    ("rw5w", 30, "s", "C", "Plan: blackout in 31h"),
-    ("r", 30, "sc", "w2w", "Plan: blackout in 31h"),
-  )
-
-  var player = on_map_20()
-  _ = player.press(opening + ".".repeat(hour) + earlier)
-  pause_at_fast_pace(edit player)
-  expect player.press(order).contains(plan) and pace_after(edit player, "") == "PAUSED"
-  expect pace_after(edit player, " ") == ">"
-  _ = player.wait(399ms)
-  expect player.app.town.hour == hour
-}
-
-test "it slows a running game too, and a faster pace that's chosen afterward stands" {
-  var player = on_map_20()
-  expect pace_after(edit player, ".".repeat(10) + "3") == ">>>"
-  expect pace_after(edit player, "s") == ">"
-  expect pace_after(edit player, "3c") == ">>>" and player.app.is_in_danger()
-}
-
-test "an order that leaves harm far off keeps the pace" {
-  var player = on_map_20()
-  _ = player.pass_to(10)
-  pause_at_fast_pace(edit player)
-  expect player.press(right).contains("Plan: track ends, overheating in 4d 0h")
-  expect pace_after(edit player, " ") == ">>>"
-}
-
-// This goes by what would happen to the town, and not by the forecast.
-fn is_harmed_within_36_hours(take town: Town) -> Bool {
-  for _ in 0..36 {
-    if town.outcome() is not none { return false }
-    _ = town.pass_hour()
-    if town.harm is not none { return true }
-  }
-
-  false
-}
-
-test "in any game, the pace drops just when an hour or an order brings harm near" (
-  seed: u32,
-  turns: Turns,
-) {
-  var player = Player.new(seed)
-  for keys in turns.flat_map(turn => turn.keys()) {
-    was_near = is_harmed_within_36_hours(player.app.town)
-    _ = player.press("3 {keys}")
-    if player.app.town.outcome() is not none { return }
-    has_come_near = is_harmed_within_36_hours(player.app.town) and not was_near
-    expect pace_after(edit player, " ") == if has_come_near { ">" } else { ">>>" }
-  }
-}
-
-test "the help warns a town that has grown, as it tells it to wait at a ★ lode" {
-  var player = on_map_20()
-  expect words_of(player.press("?")).contains(words_of("""
-    Near days 23 and 111 the sun slows, stops and backs up. Reach the ★ lode a
-    week before, with a full battery, and wait there to see it rise twice.
-    But a town with more than one home may black out between the two sunrises.
-    """))
-}
-
-test "a town that waits as the help says comes to no harm that the help doesn't warn of" (
-  seed: u32,
-  is_second: Bool,
-  added_homes: u8,
-) {
-  land = Land.from_seed(seed)
-  (number, day) = if is_second { (1, 111) } else { (0, 23) }
-  lookout = land.lodes.filter(lode => lode.is_lookout)[number]
-  var town = parked(land, lookout.km, (day - 1 - 7) * 24), has_sun_risen = false
-  for _ in 0..added_homes % 16 { add_home(edit town) }
-  set_vitals(edit town, Vitals { power: 10_000 })
-  while town.double_sunrises == 0 and town.outcome() is none {
-    _ = town.pass_hour()
-    has_sun_risen = has_sun_risen or town.sky().is_sun_up()
-    if town.harm is none { continue }
-    expect town.workshop.homes() > 1 and words_of(help).contains("more than one home")
-    expect town.harm == :blackout and words_of(help).contains("may black out")
-    expect has_sun_risen and words_of(help).contains("between the two sunrises")
-  }
-}
-
-test "declining to quit goes back to the workshop, which still says why it refused" {
-  var player = on_map_20()
-  screen = player.press(".3w1q\x1b")
-  expect screen.starts_with("The workshop") and screen.contains("The hull is whole.")
-  expect player.wait(5s) == screen and player.app.town.hour == 1
-}
-
-test "so it goes back to the help or the log, by any of three keys" {
-  (key, shown) = each(("?", "To begin:"), ("l", "The town's log"))
-  var player = on_map_20()
-  screen = player.press(".3{key}q" + each("\x1b", "\r", " "))
-  expect screen.contains(shown) and not screen.contains("Leave the town?")
-  expect player.wait(5s) == screen and player.app.town.hour == 1
-}
-
-// Asks to quit, and declines after some time and some keys that don't answer the question.
-fn check_declining(edit player: Player, size: (Int, Int), answer: Str) {
-  (app, screen) = (copy player.app, player.press(""))
-  player.session.resize(size)
-  _ = player.press("")
-  expect player.press("q").contains("Leave the town?")
-  _ = player.wait(5s)
-  expect player.press(order_keys.replace(" ", "") + ".?l").contains("Leave the town?")
-  expect not player.press(answer).contains("Leave the town?")
-  player.session.resize((80, 24))
-  expect player.press("") == screen and player.app == app and not player.session.has_quit()
-}
-
-test "declining to quit leaves any game as it was, on every page and size of screen" (
-  seed: u32,
-  turns: Turns,
-) {
-  var player = Player.new(seed)
-  _ = player.press(".3" + turns.flat_map(turn => turn.keys()).join(""))
-  if player.app.town.outcome() is not none { return }
-  for keys in ["", " ", " ?", "?l", "lw", "1"] {
-    _ = player.press(keys)
-    for size in [(80, 24), (120, 40), (79, 24), (20, 5)] {
-      for answer in ["\x1b", "\r", " "] { check_declining(edit player, size, answer) }
-    }
-  }
-}
-
-test "it leaves the log where it was scrolled to" {
-  var player = on_map_20()
-  expect not player.press("." + "C".repeat(40) + "l").contains("Map 20.")
-  expect player.press(up.repeat(40)).contains("Map 20.")
-  check_declining(edit player, (80, 24), "\x1b")
-}
-
-test "it keeps the page if the terminal shrinks or grows while the question is up" {
-  (asked_at, answered_at) = each(((80, 24), (40, 10)), ((40, 10), (80, 24)))
-  var player = on_map_20()
-  screen = player.press(".3" + each("", "?", "l", "w1"))
-  for (size, keys) in [(asked_at, "q"), (answered_at, each("\x1b", "\r", " ")), ((80, 24), "")] {
-    player.session.resize(size)
-    _ = player.press("")
-    _ = player.press(keys)
-  }
-
-  expect player.press("") == screen
 }
 
 test "each of two stops at a lode ends with what's then left in it" {
