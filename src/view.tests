@@ -1,26 +1,5 @@
-import ./orbit
-import ./playing { app_with_every_stop, drive, play_hour }
-import ./reading { is_red, row_of, words_of }
-import ./town { Town }
-import ./view_tests/player { Player, down, left, on_map_20, right, up }
-
-test "the keys set the speed, send a crew and schedule a stop" {
-  var player = Player.new()
-  expect player.press(right).contains("Speed 5 km/h")
-
-  // Its 137 spare units of air cover 66 hours until dawn at the railhead, and 23 in the sun.
-  expect player.press("c.").contains("Ada  outbound    35 km  safe 89h")
-  expect player.press("{down}+++-").contains("/h  2h") and player.app.town.mines[1].stop_hours == 2
-  expect player.press("s").contains("Speed 0 km/h")
-  expect player.press("r").contains("Speed 10 km/h") and player.app.town.mines[1].stop_hours == 0
-  expect player.press(left).contains("Speed 9 km/h")
-}
-
-test "the chosen lode stays in sight, and is the one that m schedules" {
-  var player = Player.new()
-  expect player.press(down.repeat(6) + up + "m").contains("> {player.app.town.mines[5].lode.name}")
-  expect player.app.town.mines.find_where(mine => mine.stop_hours > 0) == 5
-}
+// What holds on every page. Each page or topic has its own tests in view_tests/.
+import ./view_tests/player { Player }
 
 test "any keys can be pressed on a screen of any size" (columns: u8, rows: u8, choices: List<u8>) {
   var player = Player.new()
@@ -33,267 +12,4 @@ test "any keys can be pressed on a screen of any size" (columns: u8, rows: u8, c
 
   player.session.resize((Int(columns), Int(rows)))
   _ = player.press("")
-}
-
-test "the strip counts down the time to linger, and r then gets the town away" {
-  var player = Player.new()
-  :then_run(hours) = player.app.forecast.linger else panic("there's time to run")
-  expect player.press("s").contains("Linger {hours}h, then run")
-  expect player.press(".".repeat(hours)).contains("Run for the dark now!")
-  _ = player.press("r" + ".".repeat(30))
-  expect player.app.town.vitals.hull == 10_000 and not player.app.town.sky().is_sun_up()
-}
-
-test "the strip marks harm, stops and the end of the track" {
-  var player = Player.new()
-  screen = player.press("rm")
-  for mark in ["█r█", "█!"] { expect row_of(screen, "If stay").contains(mark) }
-  for mark in ["·", "◆", "x"] { expect row_of(screen, "On plan").contains(mark) }
-  expect screen.contains("Plan: track ends, ")
-}
-
-test "a lost game can be read about, and played again" {
-  var player = Player.new()
-  expect player.press("s" + ".".repeat(100)).contains("The town is lost")
-  expect not player.press("").contains("Linger")
-  expect player.press("l").contains("The hull has failed")
-  _ = player.press("\ra")
-  expect player.app.town.hour == 0 and player.app.town.vitals.hull == 10_000
-  expect player.app.town == App.new(1).town
-}
-
-fn check_gauges(words: Str, town: Town) {
-  (levels, railway) = (town.vitals, town.railway)
-  stars = if town.double_sunrises > 0 { "★".repeat(town.double_sunrises) + " " } else { "" }
-  expect words.contains("Sunrise {stars}{town.km().with_commas()} of 15,330 km")
-  expect words.contains("Power {levels.power / 100}% Heat {levels.heat / 100}%")
-  expect words.contains("Hull {levels.hull / 100}% Speed {town.speed} km/h")
-  price = if railway.next_section() is some(ground) { ", section {ground.price} t" } else { "" }
-  expect words.contains("Ore {railway.ore} t{price} Track ahead {railway.km_ahead()} km")
-  expect words.contains("Score {town.score.with_commas()} {town.workshop.homes()} home")
-  for mine in town.mines.filter(each => each.lode.km >= town.km()).first_items(3) {
-    expect words.contains(" {mine.lode.km - town.km()} km {mine.tonnes_left} t {mine.lode.rate}/h")
-  }
-}
-
-fn check_crews(words: Str, town: Town) {
-  for number, name in ["Ada", "Bepi", "Cleo"] {
-    crew = town.crews[number]
-    away = "{max(crew.km - town.km(), 0)} km"
-    safe = "safe {crew.safe_hours(town.railway, town.land.value, town.hour)}h"
-    expect words.contains(match crew.duty {
-      :home => "{name} home,"
-      :outbound => "{name} outbound {away} {safe}"
-      :working => "{name} laying {away} {safe}"
-      :waiting_for_ore => "{name} no ore {away} {safe}"
-      :returning => "{name} returning {away}"
-    })
-  }
-}
-
-// At 80 columns, the window on the sun takes the first 21 of the rows above the gauges.
-fn check_picture(screen: Str, app: App) {
-  rows = screen.cut_text("\nPower").0.lines()
-  shows_sun = rows.any(row => row.char_list().first_items(21).any(char => char is '▁' | '▄' | '█'))
-  expect shows_sun == app.town.sky().is_sun_up()
-  expect screen.contains("behind a rim") == app.town.sky().is_in_shadow()
-  expect screen.contains("BACKING UP") == orbit.is_backing_up(app.town.hour)
-  expect rows.any(row => row.has('*')) == app.is_celebrating()
-}
-
-test "the screen shows the town as it is, all through a winning lap" {
-  set_time_limit(120s)
-  var player = Player.of(app_with_every_stop(1))
-  while player.app.town.outcome() is none {
-    if player.app.town.hour % 11 == 0 {
-      screen = player.press("")
-      check_gauges(words_of(screen), player.app.town)
-      check_crews(words_of(screen), player.app.town)
-      check_picture(screen, player.app)
-    }
-
-    play_hour(edit player.app)
-  }
-
-  ending = player.press("")
-  expect ending.contains("You have circled Mercury!") and ending.contains("2 double sunrises")
-  expect ending.contains("Score 17,330, with 1 home ")
-}
-
-test "the time to linger and the heat turn red as the danger nears" {
-  (hour, text, is_danger) = each(
-    (12, "Linger 6h, then run", false),
-    (13, "Linger 5h, then run", true),
-    (18, "Run for the dark now! Press r", true),
-    (19, "Overheats in 8h, no clean escape", true),
-    (22, "79%", false),
-    (23, "83%", true),
-  )
-
-  var player = on_map_20()
-  _ = player.press("s" + ".".repeat(hour))
-  expect is_red(player.screen(), text) == is_danger
-}
-
-test "the spare ore falls as the town reaches a lode, since the track then has to reach the next" {
-  var player = on_map_20()
-  expect player.press("rm" + ".".repeat(12)).contains(" 200 t spare")
-  expect player.press(".").contains(" 103 t spare") and player.app.town.km() == 122
-  expect not is_red(player.screen(), "103 t spare")
-}
-
-test "the bridge has room for all of its keys" {
-  var player = on_map_20()
-  expect row_of(player.press(""), "←→").trim()
-    == "←→ speed c/C crew ↑↓ lode m stop +- hours w workshop Space pause 123 pace ? help"
-}
-
-test "each km scores for every home, and a lost game shows its score" {
-  var player = on_map_20()
-  _ = player.press("sw5w")
-  expect words_of(player.pass_to(24)).contains("Day 2 00:00 Finished: Home.")
-  words = words_of(player.press("r.."))
-  expect words.contains(" 20 of 15,330 km") and words.contains("Score 40 2 homes")
-  ending = player.press("s" + ".".repeat(100))
-  expect ending.contains("The town is lost") and ending.contains("Score 40, with 2 homes")
-}
-
-fn crews_heading(screen: Str) -> Text {
-  (row_of(screen, "  Lode").cut_text("Stop").1 else panic("the stops come first")).trim()
-}
-
-fn shows_safe_time(screen: Str, name: Str, hours: Int) -> Bool {
-  screen.lines().any(row => row.contains(name) and row.ends_with("safe {hours}h"))
-}
-
-// Each line of the log that's about crews, or refuses to send one, has one of these.
-const crew_words = ["crew", "a rover"]
-
-test "C sends nobody at once, and then one crew an hour until all are out" {
-  var player = on_map_20()
-  screen = player.press("rC")
-  expect screen.contains("Auto crews on.") and crews_heading(screen) == "Crew (auto)"
-  expect screen.count("home, c sends") == 3 and player.app.town.vitals.power == 8000
-  predicted = player.app.forecast.as_planned.map(prediction => prediction.vitals.power)
-  for (hour, power) in [(1, 7449), (2, 6825), (3, 6134)] {
-    _ = player.pass_to(hour)
-    expect player.app.town.vitals.power == power and predicted[hour - 1] == power
-  }
-
-  _ = player.pass_to(4)
-  expect player.log_about(crew_words) == [
-    "0 Auto crews on.",
-    "1 Ada's crew sets out.",
-    "2 Bepi's crew sets out.",
-    "3 Cleo's crew sets out.",
-  ]
-}
-
-test "a second C leaves the sending to c, and recalls nobody" {
-  var player = on_map_20()
-  screen = player.press("C.C")
-  expect screen.contains("Auto crews off.") and crews_heading(screen) == "Crew"
-  _ = player.pass_to(5)
-  expect player.app.town.crews.map(crew => crew.duty) == [:outbound, :home, :home]
-  expect player.app.town.vitals.power == 8605
-  expect player.press("c").contains("Bepi's crew sets out.")
-  expect player.app.town.vitals.power == 8005
-}
-
-test "auto crews wait for 30% of the battery, and c doesn't" {
-  var player = on_map_20()
-  _ = player.press("r" + ".".repeat(36) + "sC")
-  expect player.app.town.vitals.power == 2969
-  _ = player.pass_to(77)
-  expect player.app.town.vitals.power == 2404
-  _ = player.pass_to(79)
-  expect player.log_about(crew_words) == [
-    "36 Auto crews on.",
-    "76 Ada's crew sets out.",
-    "77 Bepi's crew sets out.",
-    "79 Cleo's crew sets out.",
-  ]
-
-  player = on_map_20()
-  _ = player.press("r" + ".".repeat(36) + "sC.c")
-  expect player.log_about(crew_words) == ["36 Auto crews on.", "37 Ada's crew sets out."]
-}
-
-test "auto crews wait in silence for ore" {
-  var player = on_map_20()
-  expect player.press("rmw4wC").contains("Ore  0 t")
-  expect player.pass_to(14).contains("Ore  15 t")
-  _ = player.pass_to(15)
-  expect player.log_about(crew_words)
-    == ["0 Auto crews on.", "14 Ada's crew sets out.", "15 Bepi's crew sets out."]
-}
-
-test "a crew that sets out by itself carries the tanks that were finished in that hour" {
-  var player = on_map_20()
-  screen = player.press("sw2w" + ".".repeat(22) + "C..")
-  expect words_of(screen).contains(words_of("""
-    Day 1 23:00 Ada's crew sets out.
-    Day 2 00:00 Finished: Tanks.
-    Day 2 00:00 Bepi's crew sets out.
-    """))
-
-  expect shows_safe_time(screen, "Ada", 74) and shows_safe_time(screen, "Bepi", 99)
-}
-
-test "a crew can set out again in the hour that it comes home" {
-  var player = on_map_20()
-  expect player.press("m{down}mC{right}{right}").contains("Speed 6 km/h")
-  screen = player.pass_to(144)
-  expect player.log_about(crew_words).last_items(2)
-    == ["144 Ada's crew is home, and ready to go again.", "144 Ada's crew sets out."]
-  expect shows_safe_time(screen, "Ada", 127) and player.app.town.vitals.power == 2628
-  later = player.pass_to(170)
-  expect later.contains("Bepi home") and later.contains("Cleo home")
-}
-
-test "nobody sets out from a town that's just been lost, and the next game has auto crews off" {
-  var player = on_map_20()
-  _ = player.press("s" + ".".repeat(76) + "C")
-  expect player.pass_to(77).contains("The town is lost")
-  expect player.log_about(crew_words) == ["76 Auto crews on."]
-  expect player.app.town.crews.all(crew => crew.duty is :home)
-  expect crews_heading(player.press("a\r.")) == "Crew" and player.log_about(crew_words).is_empty()
-}
-
-test "no other key turns auto crews on or off, and nor does C away from the bridge" {
-  is_on = each(false, true)
-  var player = on_map_20()
-  if is_on { _ = player.press("C") }
-  for keys in "{left} {right} {down} {up} s r c m + - 1 2 3 . w2Cxw ?C? lCl qC\r".split(' ') {
-    _ = player.press(keys)
-    expect player.app.town.has_auto_crews == is_on
-    expect player.app.page is :bridge and not player.app.is_leaving
-  }
-}
-
-// Passes an hour at the speed that the pilot would choose.
-fn drive_for_hour(edit player: Player) {
-  var wanted = copy player.app.town
-  drive(edit wanted)
-  player.app.change_speed(wanted.speed - player.app.town.speed)
-  player.app.pass_hour()
-  expect player.app.town.outcome() is none
-}
-
-test "on map 72, a town that buys two homes has the ore to get from Mozart to Tolstoj" {
-  var player = Player.new(72)
-  expect player.app.town.mines[..4].map(mine => mine.lode.name)
-    == ["Munch", "Mozart", "Ninety East", "Tolstoj"]
-  _ = player.press("w5ws" + ".".repeat(12) + "rm{down}m")
-  while player.app.town.workshop.in_hand is not none or player.app.town.spare_ore() < 150 {
-    _ = player.pass_to(player.app.town.hour + 1)
-  }
-
-  expect player.app.town.km() == player.app.town.mines[0].lode.km
-  expect player.press("w5wC").contains("Home, 24h left")
-  while player.app.town.mines[1].tonnes_left > 0 { drive_for_hour(edit player) }
-  expect player.app.town.mines[0].tonnes_left == 0
-  expect row_of(player.press(""), "Score").contains(" t spare")
-  while player.app.town.railway.railhead_km() < 1368 { drive_for_hour(edit player) }
-  expect player.app.town.mines[2].tonnes_left == 800
 }
