@@ -44,3 +44,16 @@ test "--map chooses the map" {
   Stdin.after(2s, "q")
   expect main() == 0 and Stdout.out.contains("4294967295")
 }
+
+test "a bad --map is refused on standard error with exit code 2, and nothing is drawn" {
+  run_as_written()
+  (map, message) = each(
+    ("x", "--map has to be an integer"),
+    ("-1", "--map must be from 0 to 4294967295"),
+    ("4294967296", "--map must be from 0 to 4294967295"),
+  )
+
+  Env.arguments = ["--map", map]
+  expect main() == 2 and Log.lines.any(line => line.contains(message))
+  expect Stdout.out.is_empty()
+}

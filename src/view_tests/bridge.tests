@@ -30,6 +30,22 @@ test "the chosen lode stays in sight, and is the one that m schedules" {
   expect player.app.town.mines.find_where(mine => mine.stop_hours > 0) == 5
 }
 
+test "the list scrolls down to a ★ lode, where m schedules a stop for all of its ore" {
+  var player = on_map_20()
+  rows = player.press(down.repeat(3) + "m").lines().map(row => words_of(row))
+  heading = rows.find_where(row => row.starts_with("Lode")) else panic("the list has a heading")
+  expect rows[heading + 1].starts_with("Zola ") and rows[heading + 2].starts_with("Sor Juana ")
+  expect rows[heading + 3].starts_with("> Ninety East★ 969 km 800 t 2/h 16d 16h ")
+}
+
+test "= lengthens a stop as + does, and - shortens it to nothing and no further" {
+  key = each("=", "+")
+  var player = on_map_20()
+  expect row_of(player.press(key.repeat(2)), "> Munch").contains("/h  2h ")
+  expect row_of(player.press("---"), "> Munch").contains("/h  pass ")
+  expect row_of(player.press(key), "> Munch").contains("/h  1h ")
+}
+
 test "the spare ore falls as the town reaches a lode, since the track then has to reach the next" {
   var player = on_map_20()
   expect player.press("rm" + ".".repeat(12)).contains(" 200 t spare")
@@ -152,4 +168,18 @@ test "the screen shows the town as it is, all through a winning lap" {
   ending = player.press("")
   expect ending.contains("You have circled Mercury!") and ending.contains("2 double sunrises")
   expect ending.contains("Score 17,330, with 1 home ")
+}
+
+test "once the track is complete and the crews are back, they're all done, and no price is shown" {
+  set_time_limit(120s)
+  var app = app_with_every_stop(20)
+  while app.town.railway.railhead_km() < 15_330 or app.town.crews.any(crew => crew.duty != :home) {
+    play_hour(edit app)
+    expect app.town.outcome() is none
+  }
+
+  var player = Player.of(app)
+  words = words_of(player.press(""))
+  for name in ["Ada", "Bepi", "Cleo"] { expect words.contains("{name} home, all done") }
+  expect words.contains("Ore {player.app.town.railway.ore} t Track ahead")
 }

@@ -3,6 +3,24 @@ import ../app { App }
 import ../reading { words_of }
 import ./player { Player, on_map_20 }
 
+test "the ending sums up a lost game, and a opens the new one on the help" {
+  var player = on_map_20()
+  _ = player.press("rm" + ".".repeat(31) + "s")
+  expect not player.pass_to(110).contains("The town is lost")
+  ending = player.pass_to(111)
+  for words in [
+    "The town is lost",
+    "122 km in 4 days",
+    "258 t of ore dug",
+    "0 double sunrises",
+    "Score 122, with 1 home",
+  ] {
+    expect ending.contains(" {words} ")
+  }
+
+  expect player.press("a").contains("To begin:") and player.app == App.new(20)
+}
+
 test "a lost game can be read about, and played again" {
   var player = Player.new()
   expect player.press("s" + ".".repeat(100)).contains("The town is lost")
