@@ -26,7 +26,7 @@ test "the selection moves on when the town passes its mine" {
   expect app.selected == 1
 }
 
-test "a refusal is logged once, however long the key is held" {
+test "a refusal to send a crew is logged once, however long the key is held" {
   var app = App.new(1)
   for _ in 0..9 { app.send_crew() }
   expect app.log[3..].map(entry => entry.text)

@@ -67,7 +67,7 @@ test "auto crews do what c would, all through a lap that's won without it" {
   expect twins.town.outcome() == :circled and sent > 40
 }
 
-test "so they do in a game of building" {
+test "auto crews do what c would in a game of building" {
   var twins = Twins.new(20)
   while twins.town.outcome() is none {
     twins.make_move(:order(job_wanted(twins.town)))
@@ -77,7 +77,11 @@ test "so they do in a game of building" {
   expect twins.town.workshop.has_fitted(:tanks) and twins.town.workshop.homes() > 1
 }
 
-test "so they do in careless play" (seed: u32, careful_days: u8, moves: List<Move>) {
+test "auto crews do what c would in careless play" (
+  seed: u32,
+  careful_days: u8,
+  moves: List<Move>,
+) {
   var twins = Twins.new(seed)
   for _ in 0..Int(careful_days % 60) * 24 { _ = twins.drive_for_hour() }
   for move in moves { twins.make_move(move) }

@@ -124,7 +124,7 @@ test "the accounts agree in every hour of a lap that's won while building" {
   expect town.outcome() == :circled and town.workshop.homes() >= 8
 }
 
-test "so they do when the town grows too large to last the night at the second lookout" {
+test "the accounts agree when the town grows too large to last the night at the second lookout" {
   town = play_lap(1, early_homes: 99)
   expect town.outcome() == :wrecked and town.harm == :blackout
   expect town.mines[town.next_mine()].lode.name == "Ninety West"

@@ -32,7 +32,11 @@ fn drive(edit town: Town, speed: Int, hours: Int) -> Bool {
   is_unharmed
 }
 
-test "both forecasts come true" (seed: u32, moves: List<Move>, stays: Bool) {
+test "the forecast comes true, both for staying and for the plan" (
+  seed: u32,
+  moves: List<Move>,
+  stays: Bool,
+) {
   var town = played(seed, moves)
   forecast = Forecast.of(town)
   if stays { town.speed = 0 }
@@ -201,7 +205,7 @@ test "the time to linger is right all through a game of building" {
   }
 }
 
-test "so it is all through a lap with auto crews" {
+test "the time to linger is right all through a lap with auto crews" {
   var town = piloted(20, 0)
   town.has_auto_crews = true
   while town.outcome() is none {

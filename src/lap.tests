@@ -29,7 +29,7 @@ test "a careful pilot circles the planet, and the rules hold all the way" {
   expect town.outcome() == :circled
 }
 
-test "the rules hold in careless play" (seed: u32, moves: List<Move>) {
+test "the rules of ore, track and air hold in careless play" (seed: u32, moves: List<Move>) {
   var town = Town.new(Land.from_seed(seed))
   for move in moves {
     make_move(edit town, move)
@@ -61,7 +61,7 @@ test "a town that empties each ordinary lode can spend all its spare ore, and fi
   check_spendthrift_lap(seed)
 }
 
-test "so it can where a lookout has taken a lode's place" {
+test "a town that spends all its spare ore finishes, even where a lookout has taken a lode's place" {
   check_spendthrift_lap(each(72, 98, 282, 522))
 }
 

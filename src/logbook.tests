@@ -129,7 +129,7 @@ test "the log says what happened, and to whom, in every hour of a winning lap" {
   expect last_line(app) == (:warning, "The track is complete. The crews can rest.")
 }
 
-test "so it does in every hour of a game that's being lost" {
+test "the log says what happened in every hour of a game that's being lost" {
   var app = if each(false, true) { app_with_every_stop(20) } else { App.new(20) }
   app.change_speed(each(-4, 0, 6))
   for _ in 0..each(0, 2, 3) { app.send_crew() }
@@ -141,7 +141,7 @@ test "so it does in every hour of a game that's being lost" {
 data Stop { hours: u8, hours_after: u8 }
 type Stops = List<Stop> where it.size <= 8
 
-test "so it does for a town that stops at a lode again and again, and digs between stops" (
+test "the log follows a town that stops at a lode again and again, and digs between stops" (
   seed: u32,
   has_drills: Bool,
   stops: Stops,

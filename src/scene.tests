@@ -151,7 +151,7 @@ test "the side view shows the ground that's there, from anywhere on any map" (
   check_side_view(Land.from_seed(seed), km, km + 2 * Int(dawn_ahead), 58 + Int(more_columns))
 }
 
-test "so it does beyond both ends of the lap, even on a screen that's wider than the planet" {
+test "the side view shows the ground beyond both ends of the lap, even if it's wider than Mercury" {
   land = Land.from_seed(u32(each(0..40)))
   check_side_view(land, 0, 0, 58)
   check_side_view(land, 15_329, 15_330 + land.rims[0].km + 60, 58)

@@ -78,7 +78,7 @@ test "all through a lap, each crew turns home as its safe time runs out" {
   expect shifts > 40
 }
 
-test "so does each crew in a game of building, with the larger tanks" {
+test "crews keep to their safe time in a game of building, with the larger tanks" {
   var town = Town.new(Land.from_seed(20)), most_air = 0
   for mine in 0..town.mines.size { town.schedule_stop(mine, 1000) }
   while town.outcome() is none {
@@ -91,7 +91,7 @@ test "so does each crew in a game of building, with the larger tanks" {
   expect most_air == 225
 }
 
-test "so does each crew in a lap with auto crews" {
+test "crews keep to their safe time in a lap with auto crews" {
   var town = Town.new(Land.from_seed(20)), shifts = 0
   for mine in 0..town.mines.size { town.schedule_stop(mine, 1000) }
   town.has_auto_crews = true

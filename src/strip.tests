@@ -226,7 +226,7 @@ test "the strip comes true in every hour of a game that's being lost" {
   }
 }
 
-test "so it does with each job in hand" {
+test "the strip comes true with each job in hand" {
   job = each(Job.all)
   var app = App.new(20)
   app.run_for_it()

@@ -133,7 +133,7 @@ test "on any journey, the log goes by what the sun does on the spot where the to
   check_journey(Land.from_seed(seed), if is_second { 1 } else { 0 }, Size(km_short), legs)
 }
 
-test "so it does for one drive at every other hour, in the open or among shadows" {
+test "the log goes by the sun on the town's spot, whenever one drive begins, in the open or not" {
   land = Land.from_seed(93)
   km_short = each(0, 10, 69, 85)
   (speed, hours_driving) = each((1, 1), (3, 1), (10, 3))

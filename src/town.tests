@@ -191,7 +191,7 @@ test "a town with no track isn't told to run for a night that comes to it by its
   expect town.sky().is_sun_up() and Forecast.of(town).linger is :until_overheating(_)
 }
 
-test "nor is one with a little track, for which a run would only spoil its double sunrise" {
+test "a town with a little track isn't told to run, which would only spoil its double sunrise" {
   var town = parked(Land.flat(), first_lookout_km(), orbit.first_perihelion - 50)
   advice = Forecast.of(town).linger
   expect town.railway.km_ahead() == 1

@@ -32,7 +32,7 @@ test "a patch costs 40 t, and after 8 hours adds 10 points to the hull, up to 10
   expect town.railway.ore == 960
 }
 
-test "cancelling returns the whole price, once, and loses the hours" {
+test "cancelling a job returns the whole price, once, and loses the hours" {
   var town = in_the_night()
   town.order(:patch)
   _ = pass_hours(edit town, 7)
@@ -82,7 +82,7 @@ fn build(edit town: Town, job: Job) {
   expect pass_hours(edit town, job.hours).last() == :finished(job)
 }
 
-test "a crew with tanks can show more safe time than the old tanks held" {
+test "a crew with tanks can show more safe time than a crew without them has air" {
   lodes: List<Lode> = [Lode { name: "Goya", km: 2010, tonnes: 45, rate: 10 }]
   var town = stocked(Land { ..Land.flat(), lodes }, 2000, 2010, 100)
   build(edit town, :tanks)
@@ -93,7 +93,7 @@ test "a crew with tanks can show more safe time than the old tanks held" {
   expect crew.air == 225 and crew.safe_hours(town.railway, town.land.value, town.hour) == 220
 }
 
-test "a refusal gives the first reason that applies" {
+test "a refused job gets the first reason that applies" {
   var town = in_the_night(ore: 200)
   build(edit town, :tanks)
   build(edit town, :patch)
@@ -140,7 +140,7 @@ test "a second home takes another 0.05% of the battery each hour" {
   expect town.vitals.power == 0 and (town.harm == :blackout) == (power == 49)
 }
 
-test "its life support comes before the motors, the drills, a job and a crew" {
+test "a second home's life support comes before the motors, the drills, a job and a crew" {
   shortfall = each(0, 1)
   var town = with_two_homes(50 + 4 - shortfall)
   town.speed = 1

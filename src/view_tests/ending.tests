@@ -3,7 +3,7 @@ import ../app { App }
 import ../reading { words_of }
 import ./player { Player, on_map_20 }
 
-test "the ending sums up a lost game, and a opens the new one on the help" {
+test "the ending sums up a lost game, and playing again opens on the help" {
   var player = on_map_20()
   _ = player.press("rm" + ".".repeat(31) + "s")
   expect not player.pass_to(110).contains("The town is lost")
