@@ -1,6 +1,6 @@
 // Whole games with auto crews, each beside a twin in which the player presses `c` instead.
 import ./land { Land }
-import ./playing { Move, drive, job_wanted, make_move }
+import ./playing { Move, job_wanted, make_move, pilot_speed }
 import ./town { Event, Town }
 
 // `by_hand` never has auto crews on.
@@ -52,16 +52,16 @@ fn Twins.make_move(edit self, move: Move) {
   @check()
 }
 
-fn Twins.drive_for_hour(edit self) -> Bool {
-  drive(edit @town)
-  drive(edit @by_hand)
+fn Twins.pass_piloted_hour(edit self) -> Bool {
+  pilot_speed(edit @town)
+  pilot_speed(edit @by_hand)
   @pass_hour()
 }
 
 test "auto crews do what c would, all through a lap that's won without it" {
   var twins = Twins.new(u32(each(1, 7, 20))), sent = 0
   while twins.town.outcome() is none {
-    if twins.drive_for_hour() { sent += 1 }
+    if twins.pass_piloted_hour() { sent += 1 }
   }
 
   expect twins.town.outcome() == :circled and sent > 40
@@ -71,7 +71,7 @@ test "auto crews do what c would in a game of building" {
   var twins = Twins.new(20)
   while twins.town.outcome() is none {
     twins.make_move(:order(job_wanted(twins.town)))
-    _ = twins.drive_for_hour()
+    _ = twins.pass_piloted_hour()
   }
 
   expect twins.town.workshop.has_fitted(:tanks) and twins.town.workshop.homes() > 1
@@ -83,6 +83,6 @@ test "auto crews do what c would in careless play" (
   moves: List<Move>,
 ) {
   var twins = Twins.new(seed)
-  for _ in 0..Int(careful_days % 60) * 24 { _ = twins.drive_for_hour() }
+  for _ in 0..Int(careful_days % 60) * 24 { _ = twins.pass_piloted_hour() }
   for move in moves { twins.make_move(move) }
 }

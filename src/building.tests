@@ -1,6 +1,6 @@
 // Whole games with jobs, checked against accounts that are kept apart from the town's own.
 import ./land { Land }
-import ./playing { Move, has_set_out, job_wanted, make_move, steer }
+import ./playing { Move, has_set_out, job_wanted, make_move, pilot_speed_and_crews }
 import ./town { Event, Town }
 import ./workshop { Job, JobRefusal }
 
@@ -108,7 +108,7 @@ fn play_lap(seed: u32, early_homes: Int) -> Town {
   var town = Town.new(Land.from_seed(seed)), accounts = Accounts {}
   for mine in 0..town.mines.size { town.schedule_stop(mine, 1000) }
   while town.outcome() is none {
-    steer(edit town)
+    pilot_speed_and_crews(edit town)
     if town.workshop.homes() < early_homes or town.double_sunrises == 2 {
       accounts.order(edit town, job_wanted(town))
     }
@@ -137,7 +137,7 @@ test "the accounts agree in careless play" (seed: u32, careful_days: u8, moves: 
   // A careful start fills the hold, so that there's ore for more than one job.
   for mine in 0..town.mines.size { town.schedule_stop(mine, 1000) }
   for _ in 0..Int(careful_days % 60) * 24 {
-    steer(edit town)
+    pilot_speed_and_crews(edit town)
     _ = town.pass_hour()
   }
 

@@ -1,5 +1,5 @@
 import ./land { Land, Rim }
-import ./playing { Move, job_wanted, make_move, steer }
+import ./playing { Move, job_wanted, make_move, pilot_speed, pilot_speed_and_crews }
 import ./town { set_vitals }
 
 fn played(seed: u32, moves: [Move]) -> Town {
@@ -12,15 +12,16 @@ fn piloted(seed: u32, hours: Int) -> Town {
   var town = Town.new(Land.from_seed(seed))
   for mine in 0..town.mines.size { town.schedule_stop(mine, 1000) }
   while town.hour < hours and town.outcome() is none {
-    steer(edit town)
+    pilot_speed_and_crews(edit town)
     _ = town.pass_hour()
   }
 
   town
 }
 
-// Returns whether the town came through unharmed. A patch can hide an hour's damage to the hull.
-fn drive(edit town: Town, speed: Int, hours: Int) -> Bool {
+// Passes these hours at one speed, and returns whether the town came through unharmed. A patch can
+// hide an hour's damage to the hull.
+fn hold_speed(edit town: Town, speed: Int, hours: Int) -> Bool {
   var is_unharmed = true
   town.speed = speed
   for _ in 0..hours {
@@ -59,7 +60,7 @@ fn gets_away(take town: Town) -> Bool {
   for mine in 0..town.mines.size { town.schedule_stop(mine, 0) }
   var hours_of_night = 0
   while hours_of_night <= 24 {
-    if not drive(edit town, 10, 1) { return false }
+    if not hold_speed(edit town, 10, 1) { return false }
     if town.outcome() is some(:circled) { return true }
     hours_of_night = if is_in_night(town) { hours_of_night + 1 } else { 0 }
   }
@@ -75,7 +76,7 @@ fn linger_by_trial(take town: Town) -> Linger {
   loop {
     hours = town.hour - start
     if is_in_night(town) { last_chance = none } else if gets_away(town) { last_chance = hours }
-    if drive(edit town, 0, 1) { continue }
+    if hold_speed(edit town, 0, 1) { continue }
     if town.vitals.heat < 10_000 { return :until_blackout(hours) }
     return if last_chance is some(wait) { :then_run(wait) } else { :until_overheating(hours) }
   }
@@ -90,7 +91,7 @@ test "the time to linger is right all the way around the planet" {
   var town = Town.new(Land.from_seed(u32(each(1, 7))))
   for mine in 0..town.mines.size { town.schedule_stop(mine, 1000) }
   while town.outcome() is none {
-    steer(edit town)
+    pilot_speed_and_crews(edit town)
     if town.hour % 23 == 0 { expect Forecast.of(town).linger == linger_by_trial(town) }
     _ = town.pass_hour()
   }
@@ -107,10 +108,10 @@ test "a town that has stood for part of its time is never told that it has less 
   set_time_limit(120s)
   var town = piloted(u32(each(0..3)), 0)
   while town.outcome() is none {
-    steer(edit town)
+    pilot_speed_and_crews(edit town)
     promised = hours_to_linger(town)
     var waiting = copy town
-    expect drive(edit waiting, 0, promised / 2)
+    expect hold_speed(edit waiting, 0, promised / 2)
     expect hours_to_linger(waiting) >= promised - promised / 2
     _ = town.pass_hour()
   }
@@ -144,28 +145,28 @@ test "a town isn't told to run when its track ends short of the night" {
 
 test "a town in the night isn't told to run for the last few km of its track" {
   var town = Town.new(Land.flat())
-  expect drive(edit town, 10, each(26..=30)) and is_in_night(town)
+  expect hold_speed(edit town, 10, each(26..=30)) and is_in_night(town)
   expect Forecast.of(town).linger is :until_overheating(_)
 }
 
 test "a rim's shadow at the end of the track is no escape" {
   var town = Town.new(Land { ..Land.flat(), rims: [Rim { km: 285, meters: 2000 }] })
-  _ = drive(edit town, 4, 70)
+  _ = hold_speed(edit town, 4, 70)
   expect Forecast.of(town).linger is :until_overheating(_)
-  expect drive(edit town, 10, 40) and town.sky().is_in_shadow()
+  expect hold_speed(edit town, 10, 40) and town.sky().is_in_shadow()
 }
 
 test "an hour past the last chance to run is too late" {
   var town = Town.new(Land.flat())
   :then_run(hours) = Forecast.of(town).linger else panic("there's time to run")
   late = each(0, 1)
-  expect hours > 12 and drive(edit town, 0, hours + late)
-  expect drive(edit town, 10, 30) == (late == 0)
+  expect hours > 12 and hold_speed(edit town, 0, hours + late)
+  expect hold_speed(edit town, 10, 30) == (late == 0)
 }
 
 test "there's no running from the end of the track, unless crews are laying more" {
   var town = Town.new(Land.flat())
-  _ = drive(edit town, 5, 60)
+  _ = hold_speed(edit town, 5, 60)
   expect Forecast.of(town).linger is :until_overheating(_)
   for _ in 0..3 { _ = town.send_crew() }
   expect Forecast.of(town).linger is :then_run(_)
@@ -173,32 +174,32 @@ test "there's no running from the end of the track, unless crews are laying more
 
 test "a run still gets away if the dawn catches up with it while it waits for track" {
   var town = Town.new(Land.from_seed(7))
-  expect drive(edit town, 4, 76)
+  expect hold_speed(edit town, 4, 76)
   for _ in 0..2 { _ = town.send_crew() }
   advice = Forecast.of(town).linger
-  expect drive(edit town, 0, 8) and gets_away(town)
+  expect hold_speed(edit town, 0, 8) and gets_away(town)
   expect advice == :then_run(8)
 }
 
 test "the last chance to run is named even if the harm is 16 days away" {
   var town = piloted(1, 375)
   advice = Forecast.of(town).linger
-  expect drive(edit town, 0, 381) and gets_away(town)
-  expect drive(edit town, 0, 3) and not gets_away(town)
+  expect hold_speed(edit town, 0, 381) and gets_away(town)
+  expect hold_speed(edit town, 0, 3) and not gets_away(town)
   expect advice == :then_run(381)
 }
 
 test "deep in the night, the battery sets the limit" {
   var town = Town.new(Land.flat())
   for _ in 0..3 { _ = town.send_crew() }
-  _ = drive(edit town, 10, 40)
+  _ = hold_speed(edit town, 10, 40)
   expect Forecast.of(town).linger == :until_blackout(town.vitals.power / 45)
 }
 
 test "the time to linger is right all through a game of building" {
   var town = piloted(20, 0)
   while town.outcome() is none {
-    steer(edit town)
+    pilot_speed_and_crews(edit town)
     make_move(edit town, :order(job_wanted(town)))
     if town.hour % 23 == 0 { expect Forecast.of(town).linger == linger_by_trial(town) }
     _ = town.pass_hour()
@@ -209,7 +210,7 @@ test "the time to linger is right all through a lap with auto crews" {
   var town = piloted(20, 0)
   town.has_auto_crews = true
   while town.outcome() is none {
-    playing.drive(edit town)
+    pilot_speed(edit town)
     if town.hour % 23 == 0 { expect Forecast.of(town).linger == linger_by_trial(town) }
     _ = town.pass_hour()
   }
@@ -217,7 +218,7 @@ test "the time to linger is right all through a lap with auto crews" {
 
 test "the time to linger counts the track that auto crews will lay" {
   var town = Town.new(Land.flat())
-  _ = drive(edit town, 5, 60)
+  _ = hold_speed(edit town, 5, 60)
   expect Forecast.of(town).linger is :until_overheating(_)
   town.has_auto_crews = true
   advice = Forecast.of(town).linger
@@ -227,7 +228,7 @@ test "the time to linger counts the track that auto crews will lay" {
 test "the time to linger counts the power that auto crews will take" {
   var town = Town.new(Land.from_seed(20))
   town.order(:home)
-  _ = drive(edit town, 10, 30)
+  _ = hold_speed(edit town, 10, 30)
   town.has_auto_crews = true
   set_vitals(edit town, Vitals { power: 3095 })
 
@@ -237,7 +238,7 @@ test "the time to linger counts the power that auto crews will take" {
 
 test "the forecast warns of an hour's harm, even if a patch will make up for it" {
   var town = Town.new(Land.from_seed(20))
-  expect drive(edit town, 0, 20)
+  expect hold_speed(edit town, 0, 20)
   set_vitals(edit town, Vitals { ..town.vitals, hull: 5000 })
   town.order(:patch)
   forecast = Forecast.of(town)

@@ -1,6 +1,6 @@
 // Whole games, played well and badly.
 import ./land { Land }
-import ./playing { Move, job_wanted, make_move, steer }
+import ./playing { Move, job_wanted, make_move, pilot_speed_and_crews }
 import ./town { Town, set_vitals }
 import ./vitals { Vitals }
 
@@ -21,7 +21,7 @@ test "a careful pilot circles the planet, and the rules hold all the way" {
   var town = Town.new(Land.from_seed(u32(each(0..12))))
   for mine in 0..town.mines.size { town.schedule_stop(mine, 1000) }
   while town.outcome() is none {
-    steer(edit town)
+    pilot_speed_and_crews(edit town)
     _ = town.pass_hour()
     check_rules(town)
   }
@@ -82,7 +82,7 @@ test "a game with no jobs plays exactly as it always has" {
   var town = Town.new(Land.from_seed(20)), total_power = 0, total_heat = 0
   for mine in 0..town.mines.size { town.schedule_stop(mine, 1000) }
   while town.outcome() is none {
-    steer(edit town)
+    pilot_speed_and_crews(edit town)
     _ = town.pass_hour()
     total_power += town.vitals.power
     total_heat += town.vitals.heat
@@ -97,7 +97,7 @@ test "so does a game of building in which auto crews are never turned on" {
   var town = Town.new(Land.from_seed(20)), events = 0, total_power = 0, total_air = 0
   for mine in 0..town.mines.size { town.schedule_stop(mine, 1000) }
   while town.outcome() is none {
-    steer(edit town)
+    pilot_speed_and_crews(edit town)
     make_move(edit town, :order(job_wanted(town)))
     events += town.pass_hour().size
     total_power += town.vitals.power

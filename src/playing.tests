@@ -41,16 +41,16 @@ pub fn has_set_out(before: Crew, after: Crew) -> Bool {
 }
 
 // Gives one hour's orders, as a simple pilot who knows only what the screen shows.
-pub fn steer(edit town: Town) {
+pub fn pilot_speed_and_crews(edit town: Town) {
   if town.vitals.power > 3000 and town.railway.km_ahead() < 900 and town.railway.can_pay() {
     _ = town.send_crew() catch _ {}
   }
 
-  drive(edit town)
+  pilot_speed(edit town)
 }
 
-// The same pilot's orders, apart from sending crews.
-pub fn drive(edit town: Town) {
+// The same pilot's orders, apart from sending crews. It cuts a stop short if it has to run.
+pub fn pilot_speed(edit town: Town) {
   sky = town.sky()
   wants_sun = town.vitals.power + town.vitals.heat < 9000
   town.speed = if wants_sun and sky.altitude < 0.3 {
@@ -91,7 +91,7 @@ pub fn app_with_every_stop(seed: u32) -> App {
 // Gives the same pilot's orders as a player would.
 pub fn give_orders(edit app: App) {
   var wanted = copy app.town
-  steer(edit wanted)
+  pilot_speed_and_crews(edit wanted)
   if wanted.crews != app.town.crews { app.send_crew() }
   if wanted.speed != app.town.speed { app.change_speed(wanted.speed - app.town.speed) }
   if wanted.mines != app.town.mines { app.toggle_stop() }

@@ -1,7 +1,7 @@
 // Crews in whole games, where the town and the railhead move under them.
 import ./crew { Crew }
 import ./land { Land }
-import ./playing { Move, drive, has_set_out, job_wanted, make_move, steer }
+import ./playing { Move, has_set_out, job_wanted, make_move, pilot_speed, pilot_speed_and_crews }
 import ./sky { Sky }
 import ./town { Town, set_vitals, stocked }
 import ./vitals { Vitals }
@@ -71,7 +71,7 @@ test "all through a lap, each crew turns home as its safe time runs out" {
   var town = Town.new(Land.from_seed(u32(each(0..3)))), shifts = 0
   for mine in 0..town.mines.size { town.schedule_stop(mine, 1000) }
   while town.outcome() is none {
-    steer(edit town)
+    pilot_speed_and_crews(edit town)
     shifts += pass_checked_hour(edit town)
   }
 
@@ -82,7 +82,7 @@ test "crews keep to their safe time in a game of building, with the larger tanks
   var town = Town.new(Land.from_seed(20)), most_air = 0
   for mine in 0..town.mines.size { town.schedule_stop(mine, 1000) }
   while town.outcome() is none {
-    steer(edit town)
+    pilot_speed_and_crews(edit town)
     make_move(edit town, :order(job_wanted(town)))
     most_air = max(most_air, town.crews[0].air)
     _ = pass_checked_hour(edit town)
@@ -96,7 +96,7 @@ test "crews keep to their safe time in a lap with auto crews" {
   for mine in 0..town.mines.size { town.schedule_stop(mine, 1000) }
   town.has_auto_crews = true
   while town.outcome() is none {
-    drive(edit town)
+    pilot_speed(edit town)
     shifts += pass_checked_hour(edit town)
   }
 

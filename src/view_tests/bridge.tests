@@ -1,7 +1,7 @@
 // The main screen: its keys, its lodes, its strip, and then all that it shows in a whole lap.
 import ../app { App }
 import ../orbit
-import ../playing { app_with_every_stop, drive, play_hour }
+import ../playing { app_with_every_stop, pilot_speed, play_hour }
 import ../reading { is_red, row_of, words_of }
 import ../town { Town }
 import ./player { Player, down, left, on_map_20, right, up }
@@ -54,9 +54,9 @@ test "the spare ore falls as the town reaches a lode, since the track then has t
 }
 
 // Passes an hour at the speed that the pilot would choose.
-fn drive_for_hour(edit player: Player) {
+fn pass_piloted_hour(edit player: Player) {
   var wanted = copy player.app.town
-  drive(edit wanted)
+  pilot_speed(edit wanted)
   player.app.change_speed(wanted.speed - player.app.town.speed)
   player.app.pass_hour()
   expect player.app.town.outcome() is none
@@ -73,10 +73,10 @@ test "on map 72, a town that buys two homes has the ore to get from Mozart to To
 
   expect player.app.town.km() == player.app.town.mines[0].lode.km
   expect player.press("w5wC").contains("Home, 24h left")
-  while player.app.town.mines[1].tonnes_left > 0 { drive_for_hour(edit player) }
+  while player.app.town.mines[1].tonnes_left > 0 { pass_piloted_hour(edit player) }
   expect player.app.town.mines[0].tonnes_left == 0
   expect row_of(player.press(""), "Score").contains(" t spare")
-  while player.app.town.railway.railhead_km() < 1368 { drive_for_hour(edit player) }
+  while player.app.town.railway.railhead_km() < 1368 { pass_piloted_hour(edit player) }
   expect player.app.town.mines[2].tonnes_left == 800
 }
 
