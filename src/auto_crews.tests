@@ -1,6 +1,5 @@
 // Whole games with auto crews, each beside a twin in which the player presses `c` instead.
-import ./land { Land }
-import ./playing { Move, job_wanted, make_move, pilot_speed }
+import ./playing { Move, job_wanted, make_move, pilot_speed, town_with_every_stop }
 import ./town { Event, Town }
 
 // `by_hand` never has auto crews on.
@@ -8,8 +7,7 @@ type Twins { town: Town, by_hand: Town, is_on: Bool = false }
 
 // Both have a stop at every lode, and the player has pressed `C`.
 fn Twins.new(seed: u32) -> Twins {
-  var town = Town.new(Land.from_seed(seed))
-  for mine in 0..town.mines.size { town.schedule_stop(mine, 1000) }
+  var town = town_with_every_stop(seed)
   var twins = Twins { town, by_hand: town }
   twins.make_move(:toggle_auto_crews)
   twins

@@ -1,6 +1,7 @@
 // Whole games with jobs, checked against accounts that are kept apart from the town's own.
-import ./land { Land }
-import ./playing { Move, has_set_out, job_wanted, make_move, pilot_speed_and_crews }
+import ./playing {
+  Move, has_set_out, job_wanted, make_move, pilot_speed_and_crews, town_with_every_stop,
+}
 import ./town { Event, Town }
 import ./workshop { Job, JobRefusal }
 
@@ -105,8 +106,7 @@ fn Accounts.check(self, town: Town) {
 
 // The pilot orders all that it can, but stops at this many homes until its second double sunrise.
 fn play_lap(seed: u32, early_homes: Int) -> Town {
-  var town = Town.new(Land.from_seed(seed)), accounts = Accounts {}
-  for mine in 0..town.mines.size { town.schedule_stop(mine, 1000) }
+  var town = town_with_every_stop(seed), accounts = Accounts {}
   while town.outcome() is none {
     pilot_speed_and_crews(edit town)
     if town.workshop.homes() < early_homes or town.double_sunrises == 2 {
@@ -132,10 +132,9 @@ test "the accounts agree when the town grows too large to last the night at the 
 }
 
 test "the accounts agree in careless play" (seed: u32, careful_days: u8, moves: List<Move>) {
-  var town = Town.new(Land.from_seed(seed)), accounts = Accounts {}
+  var town = town_with_every_stop(seed), accounts = Accounts {}
 
   // A careful start fills the hold, so that there's ore for more than one job.
-  for mine in 0..town.mines.size { town.schedule_stop(mine, 1000) }
   for _ in 0..Int(careful_days % 60) * 24 {
     pilot_speed_and_crews(edit town)
     _ = town.pass_hour()

@@ -1,5 +1,7 @@
 import ./land { Land, Rim }
-import ./playing { Move, job_wanted, make_move, pilot_speed, pilot_speed_and_crews }
+import ./playing {
+  Move, job_wanted, make_move, pilot_speed, pilot_speed_and_crews, town_with_every_stop,
+}
 import ./town { set_vitals }
 
 fn played(seed: u32, moves: [Move]) -> Town {
@@ -9,8 +11,7 @@ fn played(seed: u32, moves: [Move]) -> Town {
 }
 
 fn piloted(seed: u32, hours: Int) -> Town {
-  var town = Town.new(Land.from_seed(seed))
-  for mine in 0..town.mines.size { town.schedule_stop(mine, 1000) }
+  var town = town_with_every_stop(seed)
   while town.hour < hours and town.outcome() is none {
     pilot_speed_and_crews(edit town)
     _ = town.pass_hour()
@@ -88,8 +89,7 @@ test "the town can linger for just as long as it's told" (seed: u32, moves: List
 }
 
 test "the time to linger is right all the way around the planet" {
-  var town = Town.new(Land.from_seed(u32(each(1, 7))))
-  for mine in 0..town.mines.size { town.schedule_stop(mine, 1000) }
+  var town = town_with_every_stop(u32(each(1, 7)))
   while town.outcome() is none {
     pilot_speed_and_crews(edit town)
     if town.hour % 23 == 0 { expect Forecast.of(town).linger == linger_by_trial(town) }
@@ -106,7 +106,7 @@ fn hours_to_linger(town: Town) -> Int {
 
 test "a town that has stood for part of its time is never told that it has less than the rest" {
   set_time_limit(120s)
-  var town = piloted(u32(each(0..3)), 0)
+  var town = town_with_every_stop(u32(each(0..3)))
   while town.outcome() is none {
     pilot_speed_and_crews(edit town)
     promised = hours_to_linger(town)
@@ -197,7 +197,7 @@ test "deep in the night, the battery sets the limit" {
 }
 
 test "the time to linger is right all through a game of building" {
-  var town = piloted(20, 0)
+  var town = town_with_every_stop(20)
   while town.outcome() is none {
     pilot_speed_and_crews(edit town)
     make_move(edit town, :order(job_wanted(town)))
@@ -207,7 +207,7 @@ test "the time to linger is right all through a game of building" {
 }
 
 test "the time to linger is right all through a lap with auto crews" {
-  var town = piloted(20, 0)
+  var town = town_with_every_stop(20)
   town.has_auto_crews = true
   while town.outcome() is none {
     pilot_speed(edit town)

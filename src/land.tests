@@ -1,3 +1,6 @@
+// Where the lookout for this year's perihelion is, counting from 0. It's the same on every map.
+pub fn lookout_km(year: Size) -> Size { lookouts[year].km }
+
 test "a seed always gives the same land, and another seed doesn't" {
   expect Land.from_seed(7) == Land.from_seed(7) and Land.from_seed(7) != Land.from_seed(8)
 }

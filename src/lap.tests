@@ -1,6 +1,6 @@
 // Whole games, played well and badly.
 import ./land { Land }
-import ./playing { Move, job_wanted, make_move, pilot_speed_and_crews }
+import ./playing { Move, job_wanted, make_move, pilot_speed_and_crews, town_with_every_stop }
 import ./town { Town, set_vitals }
 import ./vitals { Vitals }
 
@@ -18,8 +18,7 @@ fn check_rules(town: Town) {
 }
 
 test "a careful pilot circles the planet, and the rules hold all the way" {
-  var town = Town.new(Land.from_seed(u32(each(0..12))))
-  for mine in 0..town.mines.size { town.schedule_stop(mine, 1000) }
+  var town = town_with_every_stop(u32(each(0..12)))
   while town.outcome() is none {
     pilot_speed_and_crews(edit town)
     _ = town.pass_hour()
@@ -66,9 +65,8 @@ test "a town that spends all its spare ore finishes, even where a lookout has ta
 }
 
 test "one fixed speed doesn't win, even with every crew out and every lode mined" {
-  var town = Town.new(Land.from_seed(1))
+  var town = town_with_every_stop(1)
   town.speed = each(0..=10)
-  for mine in 0..town.mines.size { town.schedule_stop(mine, 1000) }
   while town.outcome() is none {
     _ = town.send_crew() catch _ {}
     _ = town.pass_hour()
@@ -79,8 +77,7 @@ test "one fixed speed doesn't win, even with every crew out and every lode mined
 
 // These figures were recorded before the town had a workshop.
 test "a game with no jobs plays exactly as it always has" {
-  var town = Town.new(Land.from_seed(20)), total_power = 0, total_heat = 0
-  for mine in 0..town.mines.size { town.schedule_stop(mine, 1000) }
+  var town = town_with_every_stop(20), total_power = 0, total_heat = 0
   while town.outcome() is none {
     pilot_speed_and_crews(edit town)
     _ = town.pass_hour()
@@ -94,8 +91,7 @@ test "a game with no jobs plays exactly as it always has" {
 
 // These figures were recorded before there were auto crews.
 test "so does a game of building in which auto crews are never turned on" {
-  var town = Town.new(Land.from_seed(20)), events = 0, total_power = 0, total_air = 0
-  for mine in 0..town.mines.size { town.schedule_stop(mine, 1000) }
+  var town = town_with_every_stop(20), events = 0, total_power = 0, total_air = 0
   while town.outcome() is none {
     pilot_speed_and_crews(edit town)
     make_move(edit town, :order(job_wanted(town)))

@@ -2,6 +2,7 @@
 import ./app { App }
 import ./crew { Crew }
 import ./forecast { Forecast }
+import ./land { Land, lookout_km }
 import ./orbit
 import ./town { Speed, Town }
 import ./workshop { Job }
@@ -76,7 +77,14 @@ pub fn job_wanted(town: Town) -> Job {
     else :home
 }
 
-// A new game with a stop at every lode, as that pilot likes it.
+// A new town with a stop at every lode, as that pilot likes it.
+pub fn town_with_every_stop(seed: u32) -> Town {
+  var town = Town.new(Land.from_seed(seed))
+  for mine in 0..town.mines.size { town.schedule_stop(mine, 1000) }
+  town
+}
+
+// A new game with those stops, scheduled as a player would.
 pub fn app_with_every_stop(seed: u32) -> App {
   var app = App.new(seed)
   for _ in 0..app.town.mines.size {
@@ -105,8 +113,7 @@ pub fn play_hour(edit app: App) {
 // A game in which the town has just begun its stop at the first lookout, with its speed still set.
 pub fn app_at_lookout(seed: u32) -> App {
   var app = app_with_every_stop(seed)
-  lookout = app.town.land.lodes.first_where(lode => lode.is_lookout) else panic("there are two")
-  while app.town.km() < lookout.km {
+  while app.town.km() < lookout_km(0) {
     play_hour(edit app)
     expect app.town.outcome() is none
   }

@@ -1,7 +1,10 @@
 // Crews in whole games, where the town and the railhead move under them.
 import ./crew { Crew }
 import ./land { Land }
-import ./playing { Move, has_set_out, job_wanted, make_move, pilot_speed, pilot_speed_and_crews }
+import ./playing {
+  Move, has_set_out, job_wanted, make_move, pilot_speed, pilot_speed_and_crews,
+  town_with_every_stop,
+}
 import ./sky { Sky }
 import ./town { Town, set_vitals, stocked }
 import ./vitals { Vitals }
@@ -68,8 +71,7 @@ fn check_hour_of_shift(before: Town, after: Town, number: Size) {
 }
 
 test "all through a lap, each crew turns home as its safe time runs out" {
-  var town = Town.new(Land.from_seed(u32(each(0..3)))), shifts = 0
-  for mine in 0..town.mines.size { town.schedule_stop(mine, 1000) }
+  var town = town_with_every_stop(u32(each(0..3))), shifts = 0
   while town.outcome() is none {
     pilot_speed_and_crews(edit town)
     shifts += pass_checked_hour(edit town)
@@ -79,8 +81,7 @@ test "all through a lap, each crew turns home as its safe time runs out" {
 }
 
 test "crews keep to their safe time in a game of building, with the larger tanks" {
-  var town = Town.new(Land.from_seed(20)), most_air = 0
-  for mine in 0..town.mines.size { town.schedule_stop(mine, 1000) }
+  var town = town_with_every_stop(20), most_air = 0
   while town.outcome() is none {
     pilot_speed_and_crews(edit town)
     make_move(edit town, :order(job_wanted(town)))
@@ -92,8 +93,7 @@ test "crews keep to their safe time in a game of building, with the larger tanks
 }
 
 test "crews keep to their safe time in a lap with auto crews" {
-  var town = Town.new(Land.from_seed(20)), shifts = 0
-  for mine in 0..town.mines.size { town.schedule_stop(mine, 1000) }
+  var town = town_with_every_stop(20), shifts = 0
   town.has_auto_crews = true
   while town.outcome() is none {
     pilot_speed(edit town)

@@ -1,5 +1,5 @@
 // What the log says of the sun, to a town that moves while the sun backs up.
-import ./land { Land }
+import ./land { Land, lookout_km }
 import ./logbook { Entry }
 import ./orbit
 import ./sky { Sky }
@@ -104,13 +104,12 @@ type DrivingHours = Int where 1 <= it <= 4
 
 // Starts `km_short` of a lookout before the first sunrise there, and goes on until after the last.
 fn check_journey(land: Land, year: Size, km_short: Size, legs: [Leg]) {
-  lookout = land.lodes.filter(lode => lode.is_lookout)[year]
   start = orbit.first_perihelion + year * orbit.year_hours - 200
   speeds = legs.flat_map(leg => {
     List.filled(Size(leg.hours_standing), 0) + List.filled(leg.hours_driving, leg.speed)
   })
 
-  var town = parked(land, lookout.km - km_short, start, track_km: km_short + 60)
+  var town = parked(land, lookout_km(year) - km_short, start, track_km: km_short + 60)
   var celebrated = List<Size>()
   for hours in 0..450 {
     town.speed = speeds.get(hours) else 0

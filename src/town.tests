@@ -1,5 +1,5 @@
 import ./forecast { Forecast }
-import ./land { Ground, Lode, Rim }
+import ./land { Ground, Lode, Rim, lookout_km }
 
 fn Town.pass_hours(edit self, hours: Int) -> List<Event> {
   var events = List<Event>()
@@ -149,18 +149,16 @@ test "a town that waits at a lookout sees the sun rise twice, unharmed" (
 ) {
   land = Land.from_seed(seed)
   year = if is_second { 1 } else { 0 }
-  lookout = land.lodes.filter(lode => lode.is_lookout)[year]
-  var town = parked(land, lookout.km, orbit.first_perihelion + year * orbit.year_hours - 200)
+  var town = parked(land, lookout_km(year), orbit.first_perihelion + year * orbit.year_hours - 200)
   expect town.pass_hours(380)
     == [:saw(:sunrise), :sun_reversed, :saw(:backward_sunset), :sun_resumed, :saw(:double_sunrise)]
   expect town.double_sunrises == 1
 }
 
 test "wherever the town stands, it celebrates just if the sun rose there twice" {
-  lookout = Land.from_seed(0).lodes.filter(lode => lode.is_lookout)[0]
-  cratered = Land { ..Land.flat(), rims: [Rim { km: lookout.km - 110, meters: 900 }] }
+  cratered = Land { ..Land.flat(), rims: [Rim { km: lookout_km(0) - 110, meters: 900 }] }
   var doubles = 0
-  for km in lookout.km - 200..lookout.km + 100 {
+  for km in lookout_km(0) - 200..lookout_km(0) + 100 {
     var town = parked(cratered, km, 0), rises = 0, celebrations = 0
     for _ in 0..1000 {
       was_dark = town.sky().light() == 0.0
@@ -175,24 +173,20 @@ test "wherever the town stands, it celebrates just if the sun rose there twice" 
   expect 40 <= doubles <= 100
 }
 
-fn first_lookout_km() -> Size {
-  Land.from_seed(0).lodes.filter(lode => lode.is_lookout)[0].km
-}
-
 test "a town that's held at the railhead sees a double sunrise, whatever speed is set" {
-  var town = parked(Land.flat(), first_lookout_km().round_up(10), orbit.first_perihelion - 200)
+  var town = parked(Land.flat(), lookout_km(0).round_up(10), orbit.first_perihelion - 200)
   town.speed = top_speed
   _ = town.pass_hours(380)
   expect town.activity is :out_of_track and town.double_sunrises == 1
 }
 
 test "a town with no track isn't told to run for a night that comes to it by itself" {
-  town = parked(Land.flat(), first_lookout_km().round_up(10), orbit.first_perihelion - 50)
+  town = parked(Land.flat(), lookout_km(0).round_up(10), orbit.first_perihelion - 50)
   expect town.sky().is_sun_up() and Forecast.of(town).linger is :until_overheating(_)
 }
 
 test "a town with a little track isn't told to run, which would only spoil its double sunrise" {
-  var town = parked(Land.flat(), first_lookout_km(), orbit.first_perihelion - 50)
+  var town = parked(Land.flat(), lookout_km(0), orbit.first_perihelion - 50)
   advice = Forecast.of(town).linger
   expect town.railway.km_ahead() == 1
   _ = town.pass_hours(290)
@@ -201,7 +195,7 @@ test "a town with a little track isn't told to run, which would only spoil its d
 }
 
 test "a town that creeps through the hour of the backward sunset still sees a double sunrise" {
-  var town = parked(Land.flat(), first_lookout_km(), orbit.first_perihelion), ahead = copy town
+  var town = parked(Land.flat(), lookout_km(0), orbit.first_perihelion), ahead = copy town
   while not ahead.pass_hour().has(:saw(:backward_sunset)) { _ = town.pass_hour() }
   town.speed = 1
   expect town.pass_hour() == [:saw(:backward_sunset)]
@@ -243,7 +237,7 @@ test "past the last lode, spare ore leaves out the track to the finish" {
 
 test "a double sunrise scores 1,000 for every home, but not for one that's finished in its hour" {
   (hours_early, score) = each((0, 1000), (1, 2000))
-  var town = parked(Land.from_seed(20), first_lookout_km(), orbit.first_perihelion - 200)
+  var town = parked(Land.from_seed(20), lookout_km(0), orbit.first_perihelion - 200)
   sunrise = Forecast.of(town).if_staying.find_where(hour => hour.is_double_sunrise)
     else panic("it's at a lookout")
   _ = town.pass_hours(sunrise + 1 - 24 - hours_early)

@@ -1,5 +1,5 @@
 // What the help says, and whether its advice is safe.
-import ../land { Land }
+import ../land { Land, lookout_km }
 import ../reading { words_of }
 import ../town { add_home, parked, set_vitals }
 import ../vitals { Vitals }
@@ -37,9 +37,8 @@ test "a town that waits as the help says comes to no harm that the help doesn't 
   added_homes: u8,
 ) {
   land = Land.from_seed(seed)
-  (number, day) = if is_second { (1, 111) } else { (0, 23) }
-  lookout = land.lodes.filter(lode => lode.is_lookout)[number]
-  var town = parked(land, lookout.km, (day - 1 - 7) * 24), has_sun_risen = false
+  (year, day) = if is_second { (1, 111) } else { (0, 23) }
+  var town = parked(land, lookout_km(year), (day - 1 - 7) * 24), has_sun_risen = false
   for _ in 0..added_homes % 16 { add_home(edit town) }
   set_vitals(edit town, Vitals { power: 10_000 })
   while town.double_sunrises == 0 and town.outcome() is none {
