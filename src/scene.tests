@@ -1,6 +1,6 @@
 import ./land { Lode, Rim }
 import ./reading { Cell, cells_of, is_dark, is_legible, is_sunny, text_of }
-import ./town { parked, pass_sheltered_hour, stocked }
+import ./town { parked, pass_sheltered_hour }
 
 fn sun_pixels(altitude: F64, skyline: F64) -> Int {
   var frame = Frame.new((21, 7))
@@ -194,7 +194,7 @@ fn town_area(town: Town) -> Int {
 }
 
 test "the town in the picture grows at 2, 4 and 8 homes" {
-  var town = stocked(Land.flat(), 0, 300, 10_000)
+  var town = parked(Land.flat(), 0, track_km: 300, ore: 10_000)
   for homes in 2..=17 {
     before = town_area(town)
     town.order(:home)

@@ -6,7 +6,7 @@ import ./playing {
   town_with_every_stop,
 }
 import ./sky { Sky }
-import ./town { Town, set_vitals, stocked }
+import ./town { Town, parked, set_vitals }
 import ./vitals { Vitals }
 
 fn air_to_work(town: Town, km: Int, hour: Int) -> Int {
@@ -104,7 +104,7 @@ test "crews keep to their safe time in a lap with auto crews" {
 }
 
 test "beside the railhead, an auto crew turns, gets home and sets out again in one hour" {
-  var town = stocked(Land.flat(), 300, 300, 2000)
+  var town = parked(Land.flat(), 300, ore: 2000)
   (town.speed, town.has_auto_crews) = (10, true)
   _ = town.send_crew()
   while pass_checked_hour(edit town) == 0 { set_vitals(edit town, Vitals {}) }

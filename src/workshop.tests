@@ -1,20 +1,14 @@
 // The workshop's jobs, as a town orders them and lives with them.
 import ./land { Land, Lode }
-import ./town { Event, Town, set_vitals, stocked }
+import ./town { Town, parked, pass_hours, set_vitals }
 import ./vitals { Vitals }
-
-fn pass_hours(edit town: Town, hours: Int) -> List<Event> {
-  var events = List<Event>()
-  for _ in 0..hours { events.append(town.pass_hour()) }
-  events
-}
 
 // A town with a battered hull, which stands at 200 km with some 40 hours of night ahead of it. Its
 // track already reaches a lode at 300 km, so all of its ore is spare.
 fn in_the_night(ore: Size = 1000, power: Int = 8000, is_on_lode: Bool = false) -> Town {
   places: List<Int> = if is_on_lode { [200, 300] } else { [300] }
   lodes = places.map(km => Lode { name: "Goya", km, tonnes: 995, rate: 10 })
-  var town = stocked(Land { ..Land.flat(), lodes }, 200, 300, ore)
+  var town = parked(Land { ..Land.flat(), lodes }, 200, track_km: 100, ore: ore)
   set_vitals(edit town, Vitals { power, hull: 5000 })
   town
 }
@@ -44,13 +38,13 @@ test "cancelling a job returns the whole price, once, and loses the hours" {
 
 test "an order may take the last spare tonne, and no more" {
   // The track from 300 km to the finish costs 6,012 t.
-  var town = stocked(Land.flat(), 0, 300, 6012 + 39)
+  var town = parked(Land.flat(), 0, track_km: 300, ore: 6012 + 39)
   set_vitals(edit town, Vitals { hull: 5000 })
   before = copy town
   expect town.order(:patch) fails :not_enough_ore
   expect town == before
 
-  town = stocked(Land.flat(), 0, 300, 6012 + 40)
+  town = parked(Land.flat(), 0, track_km: 300, ore: 6012 + 40)
   set_vitals(edit town, Vitals { hull: 5000 })
   town.order(:patch)
   expect town.spare_ore() == 0
@@ -84,7 +78,7 @@ fn build(edit town: Town, job: Job) {
 
 test "a crew with tanks can show more safe time than a crew without them has air" {
   lodes: List<Lode> = [Lode { name: "Goya", km: 2010, tonnes: 45, rate: 10 }]
-  var town = stocked(Land { ..Land.flat(), lodes }, 2000, 2010, 100)
+  var town = parked(Land { ..Land.flat(), lodes }, 2000, track_km: 10, ore: 100)
   build(edit town, :tanks)
   _ = town.send_crew()
   crew = town.crews[0]
@@ -108,7 +102,7 @@ test "a refused job gets the first reason that applies" {
 }
 
 test "drills double every lode's rate, and shorten only the stops that would outlast their ore" {
-  var town = stocked(Land.from_seed(20), 0, 300, 200)
+  var town = parked(Land.from_seed(20), 0, track_km: 300, ore: 200)
   for mine, hours in [1000, 3, 9, 1000] { town.schedule_stop(mine, hours) }
   build(edit town, :drills)
   expect town.mines.all(mine => mine.rate == 2 * mine.lode.rate)
