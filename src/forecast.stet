@@ -1,5 +1,5 @@
 // The forecast has no model of its own. It runs a copy of the town ahead, by the game's own rules.
-part promises
+part forecast_promises
 
 import ./sky { Sky }
 import ./town { Activity, Town }
