@@ -3,7 +3,7 @@
 import ./forecast { Forecast, first_harm }
 import ./land { Land }
 import ./logbook { Entry }
-import ./town { Refusal, Town, top_speed }
+import ./town { CrewRefusal, Town, top_speed }
 import ./workshop { Job, JobRefusal }
 
 // How long an hour on Mercury takes for the player.
@@ -105,7 +105,7 @@ pub fn App.run_for_it(edit self) {
   update_forecast(@town, edit @forecast, edit @pace)
 }
 
-table refusal_text(refusal: Refusal) -> Str {
+table refusal_text(refusal: CrewRefusal) -> Str {
   :no_crew_home     => "Every crew is already out."
   :not_enough_power => "There isn't enough power to charge a rover."
   :track_complete   => "The track is complete. The crews can rest."
