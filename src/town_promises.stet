@@ -89,9 +89,9 @@ spec fn is_ready_for_crew(town: Town) -> Bool {
 }
 
 // These two are for claims, which can't edit a town. Each is none if its call would fail or panic.
-fn after_plain_hour(town: Town) -> (Town, List<Event>)? {
+fn after_hour_without_auto_crews(town: Town) -> (Town, List<Event>)? {
   var after = copy town
-  events = after.pass_plain_hour()
+  events = after.pass_hour_without_auto_crews()
   (after, events)
 }
 
