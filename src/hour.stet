@@ -92,6 +92,7 @@ fn Town.pass_hour_without_auto_crews(edit self) -> List<Event> {
   var events = List<Event>()
   if @outcome() is not none { return events }
 
+  (km_before, double_sunrises_before) = (@km(), @double_sunrises)
   @recall_crews(edit events)
   var used = if @mine_to_work() is some(mine) {
     @dig(mine, edit events)
@@ -105,6 +106,7 @@ fn Town.pass_hour_without_auto_crews(edit self) -> List<Event> {
 
   sky = @sky()
   @watch_sun(sky, edit events)
+  @add_to_score(@km() - km_before, @double_sunrises - double_sunrises_before)
   harm = @vitals.pass_hour(sky, used, @workshop.homes(), @workshop.has_fitted(:panels))
   if harm is some(kind) and harm != @harm { events.push(:harmed(kind)) }
   @harm = harm
@@ -179,7 +181,6 @@ fn Town.roll(edit self, edit events: List<Event>) -> Size {
   if activity is :out_of_track and @activity is not :out_of_track { events.push(:out_of_track) }
   @activity = activity
   @railway.roll(km)
-  @score += km * @workshop.homes()
   motor_power(km)
 }
 
@@ -208,16 +209,11 @@ fn Town.run_crews(edit self, edit events: List<Event>) {
   }
 }
 
+// Reports what the sun has just done, and counts a double sunrise.
 fn Town.watch_sun(edit self, sky: Sky, edit events: List<Event>) {
   proved require identical(sky, @sky()) and has_no_sighting(events)
   claim has_watched_sun(old self, self, events)
-  claim identical(self, Town {
-    ..old self,
-    sunwatch: @sunwatch,
-    double_sunrises: @double_sunrises,
-    score: @score,
-  })
-
+  claim identical(self, Town { ..old self, sunwatch: @sunwatch, double_sunrises: @double_sunrises })
   claim feats_in(events) - feats_in(old events) == @double_sunrises - old @double_sunrises
   claim events.has(:saw(:double_sunrise)) == (@double_sunrises > old @double_sunrises)
 
@@ -227,12 +223,12 @@ fn Town.watch_sun(edit self, sky: Sky, edit events: List<Event>) {
   }
 
   sighting = @sunwatch.observe(sky.is_sun_up(), @land.value, @km(), @hour) else return
-  if sighting is :double_sunrise {
-    @double_sunrises += 1
-    @score += double_sunrise_points * @workshop.homes()
-  }
-
+  if sighting is :double_sunrise { @double_sunrises += 1 }
   events.push(:saw(sighting))
+}
+
+fn Town.add_to_score(edit self, km: Size, double_sunrises: Size) {
+  @score += @workshop.homes() * (km + double_sunrise_points * double_sunrises)
 }
 
 fn Town.finish_job(edit self, edit events: List<Event>) {
