@@ -3,7 +3,7 @@
 import ./forecast { Forecast, first_harm }
 import ./land { Land }
 import ./logbook { Entry }
-import ./town { CrewRefusal, Town, top_speed }
+import ./town { Town, top_speed }
 import ./workshop { Job, JobRefusal }
 
 // How long an hour on Mercury takes for the player.
@@ -54,13 +54,7 @@ spec fn shows_harm_soon(forecast: Forecast) -> Bool {
 
 pub fn App.new(seed: u32) -> App {
   town = Town.new(Land.from_seed(seed))
-  opening = Entry {
-    hour: 0,
-    tone: :notable,
-    text: "Map {seed}. We head west, with the dawn at our backs.",
-  }
-
-  App { seed, forecast: Forecast.of(town), town, log: [opening] }
+  App { seed, forecast: Forecast.of(town), log: [Entry.of_action(:began(seed), town)], town }
 }
 
 fn is_harm_near(forecast: Forecast) -> Bool {
@@ -105,15 +99,9 @@ pub fn App.run_for_it(edit self) {
   update_forecast(@town, edit @forecast, edit @pace)
 }
 
-table refusal_text(refusal: CrewRefusal) -> Str {
-  :no_crew_home     => "Every crew is already out."
-  :not_enough_power => "There isn't enough power to charge a rover."
-  :track_complete   => "The track is complete. The crews can rest."
-}
-
 pub fn App.send_crew(edit self) {
   crew = @town.send_crew() catch refusal {
-    entry = Entry { hour: @town.hour, tone: :warning, text: refusal_text(refusal) }
+    entry = Entry.of_action(:crew_refused(refusal), @town)
     if @log.last()?.text != entry.text { @log.push(entry) }
     return
   }
@@ -125,28 +113,19 @@ pub fn App.send_crew(edit self) {
 pub fn App.toggle_auto_crews(edit self) {
   @town.has_auto_crews = not @town.has_auto_crews
   update_forecast(@town, edit @forecast, edit @pace)
-  text = if @town.has_auto_crews { "Auto crews on." } else { "Auto crews off." }
-  @log.push(Entry { hour: @town.hour, tone: :routine, text })
+  @log.push(Entry.of_action(:set_auto_crews(@town.has_auto_crews), @town))
 }
 
 pub fn App.order(edit self, job: Job) {
   @town.order(job)
   update_forecast(@town, edit @forecast, edit @pace)
-  @log.push(Entry {
-    hour: @town.hour,
-    tone: :routine,
-    text: "Ordered: {job.title}, for {job.price} t.",
-  })
+  @log.push(Entry.of_action(:ordered(job), @town))
 }
 
 pub fn App.cancel_job(edit self) {
   job = @town.cancel_job() else return
   update_forecast(@town, edit @forecast, edit @pace)
-  @log.push(Entry {
-    hour: @town.hour,
-    tone: :routine,
-    text: "Cancelled: {job.title}, {job.price} t back.",
-  })
+  @log.push(Entry.of_action(:cancelled(job), @town))
 }
 
 // Moves the selection among the mines that the town hasn't passed.

@@ -1,20 +1,49 @@
-// What the town's log says about each event.
-import ./town { Event, Town }
+// What the town's log says about each event, and each thing that the player does.
+import ./town { CrewRefusal, Event, Town }
 import ./words { crew_names }
+import ./workshop { Job }
 
 pub type Tone = routine | notable | warning | celebration
 
 pub data Entry { hour: Size, tone: Tone, text: Text }
 
+// What the player did, or tried to do.
+pub type Action =
+  | began(map: u32)
+  | crew_refused(CrewRefusal)
+  | set_auto_crews(is_on: Bool)
+  | ordered(Job)
+  | cancelled(Job)
+
+pub fn Entry.of_action(action: Action, town: Town) -> Entry {
+  claim result.tone is not :celebration
+
+  (tone, text) = describe_action(action)
+  Entry { hour: town.hour, tone, text }
+}
+
+fn describe_action(action: Action) -> (Tone, Text) {
+  match action {
+    :began(map) => (:notable, "Map {map}. We head west, with the dawn at our backs.")
+    :crew_refused(:no_crew_home) => (:warning, "Every crew is already out.")
+    :crew_refused(:not_enough_power) => (:warning, "There isn't enough power to charge a rover.")
+    :crew_refused(:track_complete) => (:warning, "The track is complete. The crews can rest.")
+    :set_auto_crews(true) => (:routine, "Auto crews on.")
+    :set_auto_crews(false) => (:routine, "Auto crews off.")
+    :ordered(job) => (:routine, "Ordered: {job.title}, for {job.price} t.")
+    :cancelled(job) => (:routine, "Cancelled: {job.title}, {job.price} t back.")
+  }
+}
+
 // `town` is as the event left it.
 pub fn Entry.of(event: Event, town: Town) -> Entry {
   claim (result.tone is :celebration) == event.is_feat()
 
-  (tone, text) = describe(event, town)
+  (tone, text) = describe_event(event, town)
   Entry { hour: town.hour, tone, text }
 }
 
-fn describe(event: Event, town: Town) -> (Tone, Text) {
+fn describe_event(event: Event, town: Town) -> (Tone, Text) {
   match event {
     :saw(:sunrise) => (:routine, "Sunrise. The panels wake.")
     :saw(:sunset) if town.sky().is_in_shadow() => (:routine, "A crater rim hides the sun.")
