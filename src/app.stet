@@ -1,6 +1,6 @@
 // A game in progress: the town, its forecast, its log and the player's orders. This module knows
 // nothing about the screen.
-import ./forecast { Forecast, first_harm }
+import ./forecast { Forecast, shows_harm_soon }
 import ./land { Land }
 import ./logbook { Entry }
 import ./town { Town, top_speed }
@@ -12,9 +12,6 @@ pub table Pace | hour: Duration {
   brisk        | 140ms
   fast         | 40ms
 }
-
-// Harm that's fewer than this many hours away slows the game down.
-const warning_hours = 36
 
 pub type Page = help | bridge | log | workshop(refusal: JobRefusal?)
 
@@ -48,28 +45,17 @@ pub type App {
   // Only the player pauses the game, or resumes it.
   claim every method except [play_at, toggle_pause] { @is_paused == old @is_paused }
 
-spec fn shows_harm_soon(forecast: Forecast) -> Bool {
-  any ahead, prediction in forecast.as_planned { ahead < 36 and prediction.harm is not none }
-}
-
 pub fn App.new(seed: u32) -> App {
   town = Town.new(Land.from_seed(seed))
   App { seed, forecast: Forecast.of(town), log: [Entry.of_action(:began(seed), town)], town }
 }
 
-fn is_harm_near(forecast: Forecast) -> Bool {
-  claim result == shows_harm_soon(forecast)
-
-  first_harm(forecast.as_planned) is some((_, hours)) and hours < warning_hours
-}
-
-pub fn App.is_in_danger(self) -> Bool { is_harm_near(@forecast) }
-
-// Follows every change to the town, and slows the game if that has brought harm near.
-fn update_forecast(town: Town, edit forecast: Forecast, edit pace: Pace) {
-  was_near = is_harm_near(forecast)
+// Every change to the town is followed by this, or App's claims can't be proved. It takes fields
+// and not the App, because an App can't be passed on while its forecast is out of date.
+fn reforecast_and_slow_for_harm(town: Town, edit forecast: Forecast, edit pace: Pace) {
+  was_near = forecast.is_harm_near()
   forecast = Forecast.of(town)
-  if is_harm_near(forecast) and not was_near { pace = :slow }
+  if forecast.is_harm_near() and not was_near { pace = :slow }
 }
 
 // A celebration lasts for a day.
@@ -83,7 +69,7 @@ pub fn App.toggle_pause(edit self) { @is_paused = not @is_paused }
 
 pub fn App.pass_hour(edit self) {
   events = @town.pass_hour()
-  update_forecast(@town, edit @forecast, edit @pace)
+  reforecast_and_slow_for_harm(@town, edit @forecast, edit @pace)
   @log.append(events.map(event => Entry.of(event, @town)))
   @selected = max(@selected, @town.next_mine())
   if events.has(:saw(:double_sunrise)) { @pace = :slow }
@@ -91,12 +77,12 @@ pub fn App.pass_hour(edit self) {
 
 pub fn App.change_speed(edit self, change: Int) {
   @town.speed = (@town.speed + change).clamp(0, top_speed)
-  update_forecast(@town, edit @forecast, edit @pace)
+  reforecast_and_slow_for_harm(@town, edit @forecast, edit @pace)
 }
 
 pub fn App.run_for_it(edit self) {
   @town.run_for_it()
-  update_forecast(@town, edit @forecast, edit @pace)
+  reforecast_and_slow_for_harm(@town, edit @forecast, edit @pace)
 }
 
 pub fn App.send_crew(edit self) {
@@ -106,25 +92,25 @@ pub fn App.send_crew(edit self) {
     return
   }
 
-  update_forecast(@town, edit @forecast, edit @pace)
+  reforecast_and_slow_for_harm(@town, edit @forecast, edit @pace)
   @log.push(Entry.of(:crew_set_out(crew), @town))
 }
 
 pub fn App.toggle_auto_crews(edit self) {
   @town.has_auto_crews = not @town.has_auto_crews
-  update_forecast(@town, edit @forecast, edit @pace)
+  reforecast_and_slow_for_harm(@town, edit @forecast, edit @pace)
   @log.push(Entry.of_action(:set_auto_crews(@town.has_auto_crews), @town))
 }
 
 pub fn App.order(edit self, job: Job) {
   @town.order(job)
-  update_forecast(@town, edit @forecast, edit @pace)
+  reforecast_and_slow_for_harm(@town, edit @forecast, edit @pace)
   @log.push(Entry.of_action(:ordered(job), @town))
 }
 
 pub fn App.cancel_job(edit self) {
   job = @town.cancel_job() else return
-  update_forecast(@town, edit @forecast, edit @pace)
+  reforecast_and_slow_for_harm(@town, edit @forecast, edit @pace)
   @log.push(Entry.of_action(:cancelled(job), @town))
 }
 
@@ -142,5 +128,5 @@ pub fn App.toggle_stop(edit self) {
 pub fn App.lengthen_stop(edit self, hours: Int) {
   mine = @town.mines.get(@selected) else return
   @town.schedule_stop(@selected, max(mine.stop_hours + hours, 0))
-  update_forecast(@town, edit @forecast, edit @pace)
+  reforecast_and_slow_for_harm(@town, edit @forecast, edit @pace)
 }

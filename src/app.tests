@@ -1,3 +1,4 @@
+import ./forecast { first_harm }
 import ./playing { app_at_lookout, app_with_every_stop, play_hour }
 
 test "an order changes the forecast at once" {

@@ -12,6 +12,9 @@ pub const horizon_hours = 16 * 24
 // gauge, and gives a crew time to reach the railhead.
 const respite_hours = 24
 
+// Harm is near if it's fewer than this many hours away.
+const warning_hours = 36
+
 // The town at the end of a coming hour.
 pub data Prediction {
   hour: Size,
@@ -194,4 +197,10 @@ pub fn first_harm(predictions: [Prediction]) -> (Harm, Size)? {
   }
 
   none
+}
+
+pub fn Forecast.is_harm_near(self) -> Bool {
+  claim result == shows_harm_soon(self)
+
+  first_harm(@as_planned) is some((_, hours)) and hours < warning_hours
 }

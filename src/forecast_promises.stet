@@ -1,4 +1,4 @@
-// What it means for a forecast to come true. Only claims use these.
+// What it means for a forecast to come true, or to warn of harm. Only claims use these.
 part of forecast
 
 // To a claim, this is none if the call would panic.
@@ -83,4 +83,9 @@ spec fn Linger.comes_true(self, standing: Town) -> Bool {
 
 spec fn is_first_harm(town: Town, harm: Harm, hours: Int) -> Bool {
   is_unharmed_for(town, hours) and town_after(town, hours + 1) is some(later) and later.harm == harm
+}
+
+// When harm counts as near. It has its own figure on purpose.
+pub spec fn shows_harm_soon(forecast: Forecast) -> Bool {
+  any ahead, prediction in forecast.as_planned { ahead < 36 and prediction.harm is not none }
 }

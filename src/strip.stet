@@ -3,7 +3,7 @@ import extra/term_ui as ui
 import extra/tui { Color, Run, Style }
 import ./app { App }
 import ./dashboard { alarm, gold, line, muted, run }
-import ./forecast { Linger, Prediction, first_harm, horizon_hours }
+import ./forecast { Forecast, Linger, Prediction, first_harm, horizon_hours }
 import ./orbit
 import ./vitals { Harm, Level, full }
 import ./words { span }
@@ -15,7 +15,7 @@ pub fn show(app: App, columns: Size) {
   ui.row(gap: 1, () => {
     line([linger_advice(forecast.linger)])
     ui.spacer()
-    line([plan_advice(app)])
+    line([plan_advice(forecast)])
   })
 
   scale = Scale.new(columns - title_width, app.town.hour)
@@ -123,11 +123,12 @@ fn linger_advice(linger: Linger) -> Run {
   }
 }
 
-fn plan_advice(app: App) -> Run {
-  plan = app.forecast.as_planned
+fn plan_advice(forecast: Forecast) -> Run {
+  plan = forecast.as_planned
   harm = first_harm(plan)
   unharmed = plan[..harm?.1 else plan.size]
-  if unharmed.find_where(hour => hour.is_double_sunrise) is some(hours) and not app.is_in_danger() {
+  if unharmed.find_where(hour => hour.is_double_sunrise) is some(hours)
+      and not forecast.is_harm_near() {
     return run("Plan: ★ double sunrise in {span(hours + 1)}", gold)
   }
 
@@ -135,6 +136,6 @@ fn plan_advice(app: App) -> Run {
   cause = if unharmed.last()?.activity is some(:out_of_track) { "track ends, " } else { "" }
   run(
     "Plan: {cause}{kind.name} in {span(hours)}",
-    if app.is_in_danger() { alarm } else { Style {} },
+    if forecast.is_harm_near() { alarm } else { Style {} },
   )
 }

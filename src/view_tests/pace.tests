@@ -67,7 +67,7 @@ test "an order that brings harm near slows a running game, and a later choice of
   var player = on_map_20()
   expect pace_after(edit player, ".".repeat(10) + "3") == ">>>"
   expect pace_after(edit player, "s") == ">"
-  expect pace_after(edit player, "3c") == ">>>" and player.app.is_in_danger()
+  expect pace_after(edit player, "3c") == ">>>" and player.app.forecast.is_harm_near()
 }
 
 test "an order that leaves harm far off keeps the pace" {
