@@ -5,18 +5,10 @@ import ./app { App }
 import ./crew { Crew }
 import ./logbook { Entry, Tone }
 import ./orbit { equator_km }
+import ./styles { alarm, gold, line, muted, notice, run }
 import ./town { Activity, Town, crew_count }
 import ./vitals { Level, full }
 import ./words { clock, crew_names, span }
-
-pub const muted = Style { dim: true }
-pub const notice = Style { color: :cyan }
-pub const alarm = Style { color: :red, bold: true }
-pub const gold = Style { color: :yellow, bold: true }
-
-pub fn run(text: Str, style: Style = Style {}) -> Run { Run { text, style } }
-
-pub fn line(take runs: List<Run>) { ui.styled_text(runs, wraps: false) }
 
 pub fn header(app: App) {
   town = app.town

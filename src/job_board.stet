@@ -1,7 +1,8 @@
 // What the workshop's page shows: the jobs on offer, how things stand and why an order was refused.
 import extra/term_ui as ui
 import extra/tui { Run }
-import ./dashboard { alarm, gold, line, muted, run }
+import ./dashboard
+import ./styles { alarm, gold, line, muted, run }
 import ./town { Town }
 import ./workshop { Job, JobRefusal }
 

@@ -2,9 +2,9 @@
 import extra/term_ui as ui
 import extra/tui { Color, Run, Style }
 import ./app { App }
-import ./dashboard { alarm, gold, line, muted, run }
 import ./forecast { Forecast, Linger, Prediction, first_harm, horizon_hours }
 import ./orbit
+import ./styles { alarm, gold, line, muted, run }
 import ./vitals { Harm, Level, full }
 import ./words { span }
 

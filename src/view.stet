@@ -1,10 +1,11 @@
 // How the screen is laid out, and what each key does.
 import extra/term_ui as ui
 import ./app { App, Pace }
-import ./dashboard { gold, line, muted, notice, run }
+import ./dashboard
 import ./job_board
 import ./scene
 import ./strip
+import ./styles { gold, line, muted, notice, run }
 import ./town { Outcome, top_speed }
 import ./workshop { Job, JobRefusal }
 
