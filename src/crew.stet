@@ -39,7 +39,7 @@ pub spec fn Crew.can_get_home(self, town_km: Int) -> Bool {
   @duty is :home or (@air > reserve_air and (@air - reserve_air) * rover_speed >= @km - town_km)
 }
 
-pub fn Crew.setting_out(town_km: Size, has_tanks: Bool = false) -> Crew {
+pub fn Crew.setting_out(town_km: Size, has_tanks: Bool) -> Crew {
   claim result.can_get_home(town_km)
 
   Crew { duty: :outbound, km: town_km, air: if has_tanks { air_with_tanks } else { standard_air } }

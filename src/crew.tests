@@ -2,7 +2,7 @@ import ./land { Rim }
 
 // Sends a crew out from a town that stays where it is. Returns it, and its hours of work.
 fn round_trip(edit railway: Railway, land: Land, start: Size) -> (Crew, Int) {
-  var crew = Crew.setting_out(railway.town_km), now = start, worked = 0
+  var crew = Crew.setting_out(railway.town_km, has_tanks: false), now = start, worked = 0
   while crew.duty is not :home {
     crew.pass_hour(edit railway, land, now)
     now += 1
@@ -30,7 +30,7 @@ test "a crew in a rim's shadow uses no more air than at night" {
   // With no ore, the railhead stays at 800 km, where the sun is well up by hour 270.
   (rim_km, air_per_hour) = each((785, 1), (815, 3))
   land = Land { ..Land.flat(), rims: [Rim { km: rim_km, meters: 2000 }] }
-  var railway = Railway.new(land.sections), crew = Crew.setting_out(800)
+  var railway = Railway.new(land.sections), crew = Crew.setting_out(800, has_tanks: false)
   while railway.can_pay() { railway.work() }
   railway.roll(800)
   expect Sky.at(land, 800, 270).is_in_shadow() == (rim_km < 800)
@@ -43,7 +43,9 @@ test "a crew turns home at the very hour that was predicted, as dawn reaches it"
   land = Land.flat()
 
   // With no ore, the railhead stays at 800 km, which dawn reaches at about hour 230.
-  var railway = Railway.new(land.sections), crew = Crew.setting_out(0), now = each(0, 150, 180, 300)
+  var railway = Railway.new(land.sections)
+  var crew = Crew.setting_out(0, has_tanks: false)
+  var now = each(0, 150, 180, 300)
   while railway.can_pay() { railway.work() }
   while crew.duty is :outbound {
     crew.pass_hour(edit railway, land, now)

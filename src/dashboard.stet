@@ -52,7 +52,7 @@ pub fn gauges(town: Town) {
   (doing, style) = activity_label(town.activity)
   railway = town.railway
   price = if railway.next_section() is some(ground) { ", section {ground.price} t" } else { "" }
-  is_short = not price.is_empty() and not railway.can_pay()
+  is_short = railway.next_section() is not none and not railway.can_pay()
   line([
     run("Speed {town.speed} km/h".pad_end(14)),
     run(doing.pad_end(13), style),

@@ -3,7 +3,7 @@ part forecast_promises
 
 import ./sky { Sky }
 import ./town { Activity, Town }
-import ./vitals { Harm, Vitals, heat_change }
+import ./vitals { Harm, Vitals }
 
 // This is long enough to take in the whole of a double sunrise.
 pub const horizon_hours = 16 * 24

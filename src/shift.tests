@@ -108,7 +108,7 @@ test "beside the railhead, an auto crew turns, gets home and sets out again in o
   (town.speed, town.has_auto_crews) = (10, true)
   _ = town.send_crew()
   while pass_checked_hour(edit town) == 0 { set_vitals(edit town, Vitals {}) }
-  expect town.crews[0] == Crew.setting_out(town.km())
+  expect town.crews[0] == Crew.setting_out(town.km(), has_tanks: false)
 }
 
 fn check_careless_play(seed: u32, moves: [Move]) {

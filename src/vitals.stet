@@ -34,19 +34,13 @@ fn rounded(amount: F64) -> Int {
 }
 
 // The radiators work only as far as the sun is hidden from them.
-pub fn heat_change(sky: Sky) -> Int {
+fn heat_change(sky: Sky) -> Int {
   ground = 1.0 + max(sky.altitude, 0.0) / hot_ground_degrees
   rounded(solar_heat * sky.light() * ground - radiated_heat * (1.0 - sky.visible()))
 }
 
 // `used` is the power that went into work. Returns what harmed the town, if anything did.
-pub fn Vitals.pass_hour(
-  edit self,
-  sky: Sky,
-  used: Size,
-  homes: Size = 1,
-  has_panels: Bool = false,
-) -> Harm? {
+pub fn Vitals.pass_hour(edit self, sky: Sky, used: Size, homes: Size, has_panels: Bool) -> Harm? {
   // The hull suffers only with the battery flat or the heat at its limit.
   claim if @power > 0 and @heat < full { result is none }
   claim if result is none { @hull == old @hull }
