@@ -1,28 +1,67 @@
 // Where the lookout for this year's perihelion is, counting from 0. It's the same on every map.
 pub fn lookout_km(year: Size) -> Size { lookouts[year].km }
 
-test "a seed always gives the same land, and another seed doesn't" {
-  expect Land.from_seed(7) == Land.from_seed(7) and Land.from_seed(7) != Land.from_seed(8)
+fn lode_at(seed: u32, km: Int) -> Lode {
+  Land.from_seed(seed).lodes.first_where(lode => lode.km == km) else panic("no lode at {km} km")
 }
 
-fn check_lodes(seed: u32) {
-  land = Land.from_seed(seed)
+// It counts the sections at both ends, and is kept apart from the map's own sum on purpose.
+fn price_between(land: Land, from_km: Int, to_km: Int) -> Int {
+  land.sections[from_km / 10..to_km.ceil_div(10)].sum(ground => ground.price)
+}
+
+// Each ordinary lode, with the km and the price of its stretch: the track to the next one, or to
+// the finish. A stretch is double where a lookout has taken a lode's place.
+fn stretches(land: Land) -> List<(Lode, Int, Int)> {
+  ordinary = land.lodes.filter(lode => not lode.is_lookout)
+  List.filled_by(ordinary.size, index => {
+    (lode, next) = (ordinary[index], ordinary.get(index + 1)?.km else equator_km)
+    (lode, next - lode.km, price_between(land, lode.km, next))
+  })
+}
+
+fn check_order(land: Land) {
   for index, lode in land.lodes {
-    next = land.lodes.get(index + 1)?.km else equator_km
-    expect lode.km < next
-    needed = land.sections[lode.km.ceil_div(10)..next.ceil_div(10)]
-    expect needed.sum(ground => ground.price) < lode.tonnes
+    expect lode.km < (land.lodes.get(index + 1)?.km else equator_km)
   }
 }
 
-test "each lode more than pays for the track to the next" (seed: u32) { check_lodes(seed) }
-
-test "so does a lode that's only a section or two from the finish" {
-  check_lodes(each(2541, 12_519))
+fn check_ordinary_ore(land: Land) {
+  for (lode, _, price) in stretches(land) { expect lode.tonnes > price }
 }
 
-fn lode_at(seed: u32, km: Int) -> Lode {
-  Land.from_seed(seed).lodes.first_where(lode => lode.km == km) else panic("no lode at {km} km")
+fn check_lookout_ore(land: Land) {
+  for index, lode in land.lodes {
+    if not lode.is_lookout { continue }
+    expect lode.tonnes > price_between(land, lode.km, land.lodes.get(index + 1)?.km else equator_km)
+  }
+}
+
+test "the lodes run from east to west, no two in one place, and all before the finish" (seed: u32) {
+  check_order(Land.from_seed(seed))
+}
+
+test "each ordinary lode more than pays for the track to the next ordinary one" (seed: u32) {
+  check_ordinary_ore(Land.from_seed(seed))
+}
+
+test "each ★ lode more than pays for the track to the next lode" (seed: u32) {
+  check_lookout_ore(Land.from_seed(seed))
+}
+
+test "the lodes are in order and pay their way, even if one is a section or two from the finish" {
+  land = Land.from_seed(each(2541, 12_519))
+  check_order(land)
+  check_ordinary_ore(land)
+  check_lookout_ore(land)
+}
+
+test "on maps 0 to 9,999, each ordinary lode holds 10% to 60% more than its stretch costs" {
+  for seed in 0..10_000 {
+    for (lode, _, price) in stretches(Land.from_seed(u32(seed))) {
+      expect max(price * 110 / 100, price + 1) <= lode.tonnes <= max(price * 160 / 100, price + 1)
+    }
+  }
 }
 
 test "a lode pays for the track past a lookout that has taken the next one's place" {
@@ -31,7 +70,30 @@ test "a lode pays for the track past a lookout that has taken the next one's pla
   expect lode_at(98, 8291).tonnes > 379
 }
 
-test "the other lodes hold what they always have" {
+test "a lode that only just pays for a double stretch isn't topped up" {
+  lode = lode_at(455_609, 8160)
+  expect lode.tonnes == 363 and stretches(Land.from_seed(455_609)).has((lode, 800, 361))
+}
+
+test "rims are in order, and none shades a lookout" (seed: u32) {
+  land = Land.from_seed(seed)
+  expect land.rims.size >= 20 and land.rims.map(rim => rim.km).is_sorted()
+  expect land.rims.all(rim => land.sections[rim.km / 10] is :rim)
+  expect land.lodes.filter(lode => lode.is_lookout) == lookouts
+  for lode in lookouts {
+    expect not land.rims.any(rim => 0 <= lode.km - rim.km <= 100)
+  }
+}
+
+test "no rim shades the finish line" (seed: u32) {
+  expect Land.from_seed(seed).rims.all(rim => equator_km - rim.km > 100)
+}
+
+test "a seed always gives the same land, and another seed doesn't" {
+  expect Land.from_seed(7) == Land.from_seed(7) and Land.from_seed(7) != Land.from_seed(8)
+}
+
+test "lodes on maps 20 and 72 hold their recorded ore" {
   (seed, name, tonnes) = each(
     (72, "Munch", 242),
     (72, "Tolstoj", 247),
@@ -44,35 +106,9 @@ test "the other lodes hold what they always have" {
   expect lode_at(72, 1368).name == "Tolstoj"
 }
 
-// Each ordinary lode, with the km and the price of the track to the next one, or to the finish.
-fn stretches(land: Land) -> List<(Lode, Int, Int)> {
-  ordinary = land.lodes.filter(lode => not lode.is_lookout)
-  List.filled_by(ordinary.size, index => {
-    (lode, next) = (ordinary[index], ordinary.get(index + 1)?.km else equator_km)
-    price = land.sections[lode.km / 10..next.ceil_div(10)].sum(ground => ground.price)
-    (lode, next - lode.km, price)
-  })
-}
-
-test "each ordinary lode more than pays for the track to the next ordinary one" (seed: u32) {
-  for (lode, _, price) in stretches(Land.from_seed(seed)) { expect lode.tonnes > price }
-}
-
-test "on every map that a random game can have, it holds 10% to 60% more" {
-  for seed in 0..10_000 {
-    for (lode, _, price) in stretches(Land.from_seed(u32(seed))) {
-      expect max(price * 110 / 100, price + 1) <= lode.tonnes <= max(price * 160 / 100, price + 1)
-    }
-  }
-}
-
-test "a lode that only just pays for a double stretch is left as it was" {
-  lode = lode_at(455_609, 8160)
-  expect lode.tonnes == 363 and stretches(Land.from_seed(455_609)).has((lode, 800, 361))
-}
-
-// This figure was recorded before any lode was topped up. Only a double stretch is over 480 km.
-test "the random maps are as they always were, apart from the ore for a double stretch" {
+// A player who names a map expects the same one each time. The digest leaves out the ore for a
+// double stretch, which is any that's over 480 km.
+test "maps 0 to 9,999 match their recorded digest" {
   var digest = 0
   for seed in 0..10_000 {
     land = Land.from_seed(u32(seed))
@@ -90,18 +126,4 @@ test "the random maps are as they always were, apart from the ore for a double s
   }
 
   expect digest == 361_978_874
-}
-
-test "rims are in order, and none shades a lookout" (seed: u32) {
-  land = Land.from_seed(seed)
-  expect land.rims.size >= 20 and land.rims.map(rim => rim.km).is_sorted()
-  expect land.rims.all(rim => land.sections[rim.km / 10] is :rim)
-  expect land.lodes.filter(lode => lode.is_lookout) == lookouts
-  for lode in lookouts {
-    expect not land.rims.any(rim => 0 <= lode.km - rim.km <= 100)
-  }
-}
-
-test "no rim shades the finish line" (seed: u32) {
-  expect Land.from_seed(seed).rims.all(rim => equator_km - rim.km > 100)
 }

@@ -75,8 +75,8 @@ test "one fixed speed doesn't win, even with every crew out and every lode mined
   expect town.outcome() == :wrecked
 }
 
-// These figures were recorded before the town had a workshop.
-test "a game with no jobs plays exactly as it always has" {
+// Recorded figures catch a change to any rule, so they should change only when a rule is meant to.
+test "the pilot's lap of map 20 with no jobs matches its recorded figures" {
   var town = town_with_every_stop(20), total_power = 0, total_heat = 0
   while town.outcome() is none {
     pilot_speed_and_crews(edit town)
@@ -89,8 +89,7 @@ test "a game with no jobs plays exactly as it always has" {
   expect total_power == 36_164_793 and total_heat == 6_484_768
 }
 
-// These figures were recorded before there were auto crews.
-test "so does a game of building in which auto crews are never turned on" {
+test "the pilot's lap of map 20 with jobs, and no auto crews, matches its recorded figures" {
   var town = town_with_every_stop(20), events = 0, total_power = 0, total_air = 0
   while town.outcome() is none {
     pilot_speed_and_crews(edit town)
