@@ -144,6 +144,8 @@ fn Town.mine_to_work(self) -> Size? {
 
 // Returns the power used.
 fn Town.dig(edit self, mine: Size, edit events: List<Event>) -> Size {
+  claim feats_in(events) == feats_in(old events)
+
   has_power = @spare_power() >= drill_power
   if @mines[mine].stop_hours == 1 { events.push(:stop_ended(mine)) }
   @railway.add_ore(@mines[mine].pass_hour(has_power))
@@ -161,6 +163,8 @@ fn motor_power(km: Size) -> Size { km * (km + 3) }
 // Goes as near to the set speed as the track, the battery and the stops allow.
 // Returns the power used.
 fn Town.roll(edit self, edit events: List<Event>) -> Size {
+  claim feats_in(events) == feats_in(old events)
+
   var km = min(@speed, @railway.km_ahead())
   while motor_power(km) > @spare_power() { km -= 1 }
   if @stop_within(km) is some(mine) {
