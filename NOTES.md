@@ -38,69 +38,71 @@ None.
     place, unless a small terminal has hidden it.
 
 ## Other rules
-- One lap of the equator wins, and a wrecked hull loses. A town that's wrecked as it reaches the
-  finish has lost.
+These add to what SPEC.md and README.md say.
+
+### The town and the sun
+- A town that's wrecked as it reaches the finish has lost.
 - The sun is up when its top edge clears the skyline. Power and heat follow how much of the disc
   shows and how near Mercury is to the sun, and a high sun heats more.
-- At a sunset with no "Wait for it...", the log says that a rim hides the sun, or else that we have
-  outrun it.
-- An hour of overheating costs 2% of the hull, and an hour of blackout 1%. Only a Patch mends it.
 - Speed costs more power for each km. On a low battery the town slows, and life support comes first.
-- The town digs whenever it's stopped on a lode, by the schedule or at speed 0. A stop is no longer
-  than the ore needs, its hours pass even with no power, and then the town resumes its set speed.
-- When a stop's last hour passes, the log gives the ore that's then left in the lode.
-- A crew has air for 150 hours, or 225 if it's sent after Tanks is finished, and uses it three times
-  as fast when it works in the sun. It waits at the railhead if there's no ore, and goes out again
-  only when it's sent, by `c` or by auto crews. Every crew turns home within an hour of the track's
-  completion.
-- Auto crews are off when a game begins, and only `C` on the bridge turns them on or off. The key
-  sends nobody, and logs "Auto crews on." or "Auto crews off." While they're on, the crews' heading
-  reads "Crew (auto)".
-- With auto crews on, the first crew that's home sets out at the very end of each hour, after any
-  finished job, even if it came home in that hour. The log reports it as it does for `c`, and says
-  nothing if nobody can go. All of these have to hold then:
-  - The game hasn't ended.
-  - The battery has at least 30%, before the crew's 6% is taken.
-  - There's a next section, and the hold has its price.
-  - There's less than 900 km of track ahead.
-- A crew's safe time is for the present railhead and town, so it shifts as they move. It isn't a
-  countdown, and can fall by more than a day in one hour as the railhead leaves a shadow. It counts
-  the drive out as work at the railhead. A crew that shows 0 hours turns home at once. One that
-  shows up to 3 may too, in an hour when another crew finishes a section.
+
+### Lodes
+- The town digs whenever it's stopped on a lode, by the schedule or at speed 0. A stop's hours pass
+  even with no power, and then the town resumes its set speed. A ★ stop ends with its ore too, even
+  before the second sunrise.
+- An ordinary lode's margin over the price of its track, counting the sections at both ends, is
+  drawn from 10% to 60%. On a rare map, such as 455,609, one lode just before a ★ has less.
+
+### Crews
+- A crew uses air three times as fast when it works in the sun. It waits at the railhead if there's
+  no ore, and goes out again only when it's sent. Every crew turns home within an hour of the
+  track's completion.
 - A section is paid for when it's finished, and isn't worked on unless the hold has its price.
-- The forecast looks 16 days ahead, and as far as it takes for the time to linger. It counts the
-  crews that are out and those that will set out by themselves, and none that `c` might send.
-- The time to linger considers only `r`, and only from daylight. A run that gains less than its day
-  of night is "no clean escape", even if it would put off the harm, or if another speed or crew
-  would save the town.
-- Each ordinary lode holds more ore than the track to the next ordinary one costs, or to the finish
-  if there's none, counting the sections at both ends. The margin is drawn from 10% to 60%. On a
-  rare map, such as 455,609, one lode just before a ★ has a smaller margin.
-- Spare ore is the hold, less the price of the unfinished sections needed to reach the first lode
-  beyond the town, or the finish if there's none. The ★ lodes don't count, and it assumes that I'll
-  dig that lode. An order that leaves too little for the next section isn't warned of in the log.
-- A job is paid for when it's ordered. Cancelling returns its whole price, and loses its hours. With
-  no job in hand, `x` does nothing.
-- A refused order changes nothing, and isn't logged. The workshop shows the first reason that
-  applies: it's busy, the part is already fitted or the hull is whole, or there's too little spare
-  ore. The reason stays until the next digit or `x`, or until the workshop closes.
-- A job advances in each hour when the town doesn't move, for whatever reason, and takes 0.5% of the
-  battery. It waits unless the hour begins with that much beyond life support and any digging. It
-  never holds the town back, and `r` doesn't cancel it.
+- A safe time isn't a countdown, and can fall by more than a day in one hour as the railhead leaves
+  a shadow. It counts the drive out as work at the railhead. A crew that shows up to 3 hours may
+  turn home in an hour when another crew finishes a section.
+- Auto crews are off when a game begins, and only `C` on the bridge turns them on or off. The key
+  sends nobody. While they're on, the crews' heading reads "Crew (auto)".
+- An auto crew sets out after any job that's finished in that hour, even if it has only just come
+  home, but not once the game has ended. The battery's 30% is judged before the crew's 6% is taken.
+
+### The forecast
+- It looks 16 days ahead, and as far as it takes for the time to linger. It counts the crews that
+  are out, and none that `c` might send.
+- The time to linger considers only `r`, and only runs that reach the night or the finish within 16
+  days. A run that gains less than its day of night is "no clean escape", even if it would put off
+  the harm, or if another speed or crew would save the town.
+
+### The workshop
+- Spare ore goes by the first ordinary lode beyond the town, or the finish if there's none, and
+  assumes that I'll dig that lode.
+- A refused order shows the first reason that applies: the workshop is busy, the part is already
+  fitted or the hull is whole, or there's too little spare ore. The reason stays until the next
+  digit or `x`, or until the workshop closes.
+- Cancelling a job loses its hours. With no job in hand, `x` does nothing.
+- A job waits unless the hour begins with its 0.5% beyond life support and any digging. It never
+  holds the town back, and `r` doesn't cancel it.
 - A job takes effect at the very end of its last hour, after that hour's harm and score, unless the
   town is wrecked.
-- Drills double the rate of the ★ lodes too, and shorten any stop that would outlast its ore. Panels
-  add their 50% before the power is rounded.
-- A ★ stop ends with its ore, even before the second sunrise. `s` is the way to wait.
-- The log reports each job that's ordered, cancelled or finished.
+- Drills shorten any stop that would outlast its ore. Panels add their 50% before rounding.
+
+### The log
+- At a sunset with no "Wait for it...", it says that a rim hides the sun, or else that we have
+  outrun it.
+- When a stop's last hour passes, it gives the ore that's then left in the lode.
+- `C` logs "Auto crews on." or "Auto crews off." An auto crew is reported as it is for `c`, and
+  nothing is said if nobody can go.
+- It reports each job that's ordered, cancelled or finished, and none that's refused. It doesn't
+  warn of an order that leaves too little for the next section.
+- Besides a double sunrise, it celebrates only the finish.
+
+### The screen
 - The town in the picture grows at 2, 4 and 8 homes. Both endings show the score and the homes.
+- Beyond either end of the lap, the side view shows the rims, shadows and lodes that are there.
 - Red marks danger: under 6 hours until the last chance to run or a standing town's blackout, no
   clean escape, planned harm within 36 hours, power under 20%, heat over 80%, a hull that's being
   harmed, a town with no track or power, too little ore for the next section or to reach the next
   lode, and the log's warnings.
-- Beyond either end of the lap, the side view shows the rims, shadows and lodes that are there.
-- The game starts paused. It waits behind the help, the log, the workshop and a terminal that's too
-  small.
-- The game drops to its slowest pace at a double sunrise.
+- The game waits behind the help, the log, the workshop and a terminal that's too small.
 - Nothing is saved, so from a game's first hour until its end, `q` asks before it quits, on a screen
   of any size. Ctrl-C quits without asking.
