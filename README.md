@@ -57,7 +57,7 @@ Space then lets time run, and `?` explains the strip's other marks.
 |-|-|
 | ← → | Set the speed, from 0 to 10 km/h |
 | `s`, `r` | Stand still, or run at top speed and cancel every stop |
-| `c` | Send a crew, for 6% of the battery |
+| `c` | Send the first crew that's home, for 6% of the battery |
 | `C` | Turn auto crews on or off |
 | ↑ ↓ | Choose a lode |
 | `m`, `+` `-` | Schedule or cancel a stop there, and change its hours |
@@ -109,7 +109,7 @@ checks.
 - **Orders.** Ordering a job leaves enough ore to reach the next ordinary lode, or the finish. A
   refused order changes nothing, and cancelling returns the whole price.
 - **Jobs.** A job advances in just the hours when the town doesn't move and has the power. It's
-  finished once, and only after all its hours. No part is fitted twice.
+  never finished twice, or before it has had all its hours. No part is fitted twice.
 - **Crews.** A safe time is the hours of work that a crew's spare air covers, if the town and the
   end of the track stay put. A crew with none turns home, and always has the air to get there.
 - **Auto crews.** They add exactly one press of `c` to an hour that meets their conditions, and
@@ -120,8 +120,9 @@ checks.
   run", that run works.
 - **The pace.** The game drops to its slowest pace whenever planned harm comes within 36 hours. Only
   that and a double sunrise overrule your pace, and no hour or order pauses or resumes the game.
-- **Double sunrises.** One is counted just when the town sees the sun rise on a spot that has had it
-  in the last 16 days, at most once for each backing up. The log celebrates each one once.
+- **Double sunrises.** One is counted just when the sun comes up on the town, on a spot where it was
+  down an hour before and had been up in the last 16 days, but only once for each time that the sun
+  backs up. The log celebrates each one once.
 - **The score.** Each hour scores as described above, for the homes that the town began it with.
 - **The hull.** An hour of overheating costs 2%, and one of blackout 1%. Only a Patch mends it.
 
